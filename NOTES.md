@@ -1,0 +1,18 @@
+# Notes
+
+## Open questions about the spec
+- **Can a press be undone?** Taken as no: buttons only go forward, and a solution's length is its
+  number of presses. A button that turns a dial backward is written with a minus.
+- **What is a "small wiring change"?** Taken as changing how far one button turns one dial, by as
+  few steps as possible. If that isn't enough, one button is rewired on several dials.
+- **How are "all" the combinations that change nothing reported?** There are endlessly many, so the
+  report gives a few that all the others are built from, and counts the different ones.
+
+## Rules that must always hold
+1. Replaying a solution leaves every dial on its goal.
+2. A door is only called impossible with a weighted dial total whose remainder no button can alter,
+   and which differs between the start and the goal.
+3. A solution is only called shortest when no way to open the door has fewer presses.
+4. Every combination that's said to change nothing changes nothing, and none is left out.
+5. The share of positions that can be reached is exact.
+6. A suggested wiring change really makes the door open.
