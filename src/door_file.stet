@@ -1,0 +1,103 @@
+// Reads the file in which a designer describes a door:
+//
+//     dial sun size 4 start 0 goal 1   # a comment
+//     button red sun+1 moon-2
+import ./door { Button, Dial, Door }
+
+// `line` is none for a mistake in the file as a whole.
+pub data Mistake { line: Int?, message: Text }
+
+type Line { number: Int, words: List<Text> }
+
+fn Line.mistake(self, message: Str) -> Mistake { Mistake { line: @number, message } }
+
+// Dials are read first, so a button can name one that's further down.
+pub fn parse(text: Str) -> Door {
+  var dials = List<Dial>(), dial_indexes = Map<Text, Size>(), button_lines = List<Line>()
+  for line in lines_with_words(text) {
+    if line.words[0] == "button" {
+      button_lines.push(line)
+    } else if line.words[0] == "dial" {
+      dial = parse_dial(line)
+      if dial_indexes.has(dial.name) { fail line.mistake("there's already a dial {dial.name}") }
+      dial_indexes[dial.name] = dials.size
+      dials.push(dial)
+    } else {
+      fail line.mistake("expected `dial` or `button`, but found `{line.words[0]}`")
+    }
+  }
+
+  var buttons = List<Button>(), names = Set<Text>()
+  for line in button_lines {
+    button = parse_button(line, dial_indexes)
+    if names.has(button.name) { fail line.mistake("there's already a button {button.name}") }
+    names.add(button.name)
+    buttons.push(button)
+  }
+
+  if dials.is_empty() {
+    fail Mistake { line: none, message: "the door has no dials" }
+  }
+
+  if buttons.is_empty() {
+    fail Mistake { line: none, message: "the door has no buttons" }
+  }
+
+  Door { dials, buttons }
+}
+
+fn lines_with_words(text: Str) -> List<Line> {
+  var lines = List<Line>()
+  for index, line in text.trim_prefix("\u{feff}").lines() {
+    (content, _) = line.cut('#')
+    words = content.words().map(word => copy word)
+    if not words.is_empty() { lines.push(Line { number: index + 1, words }) }
+  }
+
+  lines
+}
+
+fn parse_dial(line: Line) -> Dial {
+  [_, name, "size", size_word, "start", start_word, "goal", goal_word] =
+    line.words else fail line.mistake("expected `dial NAME size N start N goal N`")
+
+  check_name(line, name)
+  size = parse_number(line, "the size", size_word, 1, Int.max_value())
+  start = parse_number(line, "the start", start_word, 0, size - 1)
+  goal = parse_number(line, "the goal", goal_word, 0, size - 1)
+  Dial { name, size, start, goal }
+}
+
+fn parse_button(line: Line, dial_indexes: Map<Text, Size>) -> Button {
+  [_, name, ..] = line.words else fail line.mistake("expected `button NAME DIAL+N DIAL-N ...`")
+  check_name(line, name)
+
+  var turns = List.filled(dial_indexes.size, 0), wired = Set<Text>()
+  for wire in line.words[2..] {
+    // A name may have hyphens in it, so the turn begins at the last sign.
+    sign = wire.bytes.find_last_where(byte => byte is '+' | '-') else 0
+    if sign == 0 {
+      fail line.mistake("expected DIAL+N or DIAL-N, but found `{wire}`")
+    }
+
+    dial = wire[..sign]
+    index = dial_indexes.get(dial) else fail line.mistake("there's no dial {dial}")
+    if wired.has(dial) { fail line.mistake("the button turns {dial} twice") }
+    wired.add(dial)
+    turns[index] = parse_number(line, "a turn", wire[sign..], -Int.max_value(), Int.max_value())
+  }
+
+  Button { name, turns }
+}
+
+// Refusing a plus catches a button whose name was forgotten, as in `button sun+1 moon+1`.
+fn check_name(line: Line, name: Str) {
+  if name.has('+') or name.char_list().any(char => char.is_unsafe_to_print()) {
+    fail line.mistake("`{name}` can't be a name, since it has a + or a control character")
+  }
+}
+
+fn parse_number(line: Line, what: Str, word: Str, low: Int, high: Int) -> Int {
+  if word.to_int() is some(number) and low <= number <= high { return number }
+  fail line.mistake("{what} has to be a whole number from {low} to {high}, but is `{word}`")
+}

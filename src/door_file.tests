@@ -1,0 +1,54 @@
+const sun = "dial sun size 4 start 0 goal 1\n"
+
+// Returns the mistake that the text is refused for.
+fn refusal(text: Str) -> Text {
+  _ = parse(text) catch mistake { return "{mistake.line else 0}: {mistake.message}" }
+  "accepted"
+}
+
+test "reads dials and buttons in any order, past comments and blank lines" {
+  text = "\u{feff}# A door\r\nbutton red top-left-2  sun+1\n\n{sun}"
+    + "\tdial top-left size 6 start 5 goal 0 # small\nbutton dud"
+  expect parse(text) == Door {
+    dials: [
+      Dial { name: "sun", size: 4, start: 0, goal: 1 },
+      Dial { name: "top-left", size: 6, start: 5, goal: 0 },
+    ],
+    buttons: [Button { name: "red", turns: [1, -2] }, Button { name: "dud", turns: [0, 0] }],
+  }
+}
+
+test "refuses a wrong dial" {
+  expect refusal("dial sun 4") == "1: expected `dial NAME size N start N goal N`"
+  expect refusal("{sun}{sun}") == "2: there's already a dial sun"
+  expect refusal("dial sun size 0 start 0 goal 0")
+    == "1: the size has to be a whole number from 1 to 9223372036854775807, but is `0`"
+  expect refusal("dial sun size 4 start -1 goal 0")
+    == "1: the start has to be a whole number from 0 to 3, but is `-1`"
+  expect refusal("dial sun size 4 start 0 goal 4")
+    == "1: the goal has to be a whole number from 0 to 3, but is `4`"
+  expect refusal("dial s\u{1b}n size 4 start 0 goal 0").contains("can't be a name")
+}
+
+test "refuses a wrong button" {
+  expect refusal("{sun}button") == "2: expected `button NAME DIAL+N DIAL-N ...`"
+  expect refusal("{sun}button sun+1").starts_with("2: `sun+1` can't be a name")
+  expect refusal("{sun}button red sun") == "2: expected DIAL+N or DIAL-N, but found `sun`"
+  expect refusal("{sun}button red moon+1") == "2: there's no dial moon"
+  expect refusal("{sun}button red sun+0 sun+2") == "2: the button turns sun twice"
+  expect refusal("{sun}button red sun+x").starts_with("2: a turn has to be a whole number")
+  expect refusal("{sun}button red\nbutton red") == "3: there's already a button red"
+}
+
+test "refuses what isn't a door" {
+  expect refusal("") == "0: the door has no dials"
+  expect refusal(sun) == "0: the door has no buttons"
+  expect refusal("{sun}lever red") == "2: expected `dial` or `button`, but found `lever`"
+}
+
+test "a damaged file is read or refused, and never crashes" (at: u8, new_byte: u8?) {
+  var bytes = copy "{sun}dial é size 6 start 5 goal 0\nbutton red sun+1 é-2 # a\n".bytes
+  index = Int(at) % bytes.size
+  if new_byte is some(byte) { bytes[index] = byte } else { bytes.truncate(index) }
+  _ = refusal(bytes.utf8_lossy())
+}

@@ -1,0 +1,37 @@
+// These tests run the real main on a simulated machine.
+import server/scenarios { CommandResult, run_command, write_file }
+
+fn with_tool(scene: fn()) { scenarios.run(main, autostart: false, scene) }
+
+const observatory = """
+  dial sun size 4 start 0 goal 1
+  dial moon size 6 start 0 goal 3
+  button red sun+1 moon+1
+  button blue moon+2
+  """
+
+test "reads a file or standard input" with scenarios {
+  with_tool(() => {
+    write_file("door", observatory)
+    expected = run_command("door")
+    expect expected.exit_code == 0
+    expect expected.stdout.starts_with("The door has 2 dials and 2 buttons.\n")
+    expect run_command("", input: observatory) == expected
+    expect run_command("-", input: observatory) == expected
+  })
+}
+
+test "input that can't be used exits with 2" with scenarios {
+  with_tool(() => {
+    expect run_command("x")
+      == CommandResult { exit_code: 2, stderr: "dials: \"x\": no such file or folder\n" }
+    expect run_command("", input: "{observatory}\nbutton green star+1")
+      == CommandResult { exit_code: 2, stderr: "dials: line 5: there's no dial star\n" }
+    expect run_command("", input: "")
+      == CommandResult { exit_code: 2, stderr: "dials: the door has no dials\n" }
+
+    write_file("binary", [0xff])
+    expect run_command("binary")
+      == CommandResult { exit_code: 2, stderr: "dials: the input isn't UTF-8 text\n" }
+  })
+}
