@@ -1,0 +1,22 @@
+import ./model { door_of, replay, small_door, wholes }
+
+test "many presses at once end where single presses do" (seed: u64, numbers: [u8; 4]) {
+  door = small_door(seed)
+  counts = numbers[..door.buttons.size].map(number => Int(number))
+  expect door.leads_to(wholes(counts), replay(door, counts))
+}
+
+test "presses that miss, go backward or leave out a button lead nowhere" {
+  door = door_of([(4, 1), (6, 3)], [[1, 1], [0, 2]])
+  expect door.leads_to(wholes([1, 1]), [1, 3])
+  expect not door.leads_to(wholes([1, 2]), [1, 3])
+  expect not door.leads_to(wholes([1, -2]), [1, 3])
+  expect not door.leads_to(wholes([9]), [1, 3])
+}
+
+test "the largest dials, turns and counts don't overflow" {
+  largest = Int.max_value()
+  door = door_of([(largest, 0)], [[1 - largest]])
+  expect door.press([largest - 1], 0, whole(largest - 1)) == [largest - 2]
+  expect door.press([5], 0, whole(largest).pow(3).add_int(2)) == [7]
+}

@@ -1,0 +1,55 @@
+// A slow and obvious model of a door for the tests, which presses one button at a time.
+import big { Integer }
+import random
+import ./door { Button, Dial, Door }
+
+// Makes a door whose dials start at 0, from each dial's size and goal, and each button's turns.
+pub fn door_of(dials: [(Int, Int)], turns: [List<Int>]) -> Door {
+  Door {
+    dials: List.filled_by(dials.size, i => Dial {
+      name: "d{i}",
+      size: dials[i].0,
+      start: 0,
+      goal: dials[i].1,
+    }),
+    buttons: List.filled_by(turns.size, i => Button { name: "b{i}", turns: turns[i] }),
+  }
+}
+
+// The sizes share factors, and many turns are 0, so about half of these doors are impossible.
+pub fn small_door(seed: u64) -> Door {
+  var rng = random.new(seed), dials = List<Dial>(), buttons = List<Button>()
+  for index in 0..=rng.below(3) {
+    size = rng.choice([1, 2, 2, 3, 4, 4, 5, 6, 6, 8, 9, 12]) else panic("the list isn't empty")
+    dials.push(Dial { name: "d{index}", size, start: rng.below(size), goal: rng.below(size) })
+  }
+
+  for index in 0..=rng.below(4) {
+    turns = dials.map(_ => if rng.below(4) == 0 { 0 } else { rng.below(27) - 13 })
+    buttons.push(Button { name: "b{index}", turns })
+  }
+
+  Door { dials, buttons }
+}
+
+pub fn wholes(numbers: [Int]) -> List<Integer> { numbers.map(n => Integer.from_int(n)) }
+
+pub fn ints(numbers: [Integer]) -> List<Int> {
+  numbers.map(n => n.to_int() else panic("{n} is too large for the model"))
+}
+
+pub fn start_of(door: Door) -> List<Int> { door.dials.map(dial => dial.start) }
+pub fn goal_of(door: Door) -> List<Int> { door.dials.map(dial => dial.goal) }
+
+pub fn press_once(door: Door, from: [Int], button: Button) -> List<Int> {
+  List.filled_by(from.size, i => (from[i] + button.turns[i]).floor_mod(door.dials[i].size))
+}
+
+pub fn replay(door: Door, counts: [Int]) -> List<Int> {
+  var position = start_of(door)
+  for index, button in door.buttons {
+    for _ in 0..counts[index] { position = press_once(door, position, button) }
+  }
+
+  position
+}
