@@ -36,6 +36,10 @@ pub spec fn Door.replay(self, presses: [Int], dial: Int) -> Int {
   (@replay(presses[..presses.size - 1], dial) + @turn(last, dial)).floor_mod(@dials[dial].size)
 }
 
+pub spec fn Door.position_after(self, presses: [Int]) -> [Int] {
+  range_list(0, @dials.size).map(dial => @replay(presses, dial))
+}
+
 pub spec fn Door.is_opened_by(self, presses: [Int]) -> Bool {
   every dial in 0..@dials.size { @replay(presses, dial) == @dials[dial].goal }
 }
