@@ -1,6 +1,6 @@
 // A door, and what pressing its buttons does.
 import big { Integer }
-import ./numbers { modulo, whole }
+import ./numbers { lcm, modulo, whole }
 
 // A dial has the positions 0 to size - 1, and goes round from the last to the first.
 pub data Dial { name: Text, size: Int, start: Int, goal: Int }
@@ -20,6 +20,19 @@ pub type Counts = List<Integer>
 
 pub fn Door.start(self) -> Position { @dials.map(dial => dial.start) }
 pub fn Door.goal(self) -> Position { @dials.map(dial => dial.goal) }
+
+// For each button, the fewest presses of it alone that bring every dial back to where it was.
+pub fn Door.cycles(self) -> List<Integer> {
+  @buttons.map(button => {
+    var cycle = whole(1)
+    for index, dial in @dials {
+      turn = button.turns[index].floor_mod(dial.size)
+      if turn != 0 { cycle = lcm(cycle, whole(dial.size / turn.gcd(dial.size))) }
+    }
+
+    cycle
+  })
+}
 
 // The claims about a door are stated with the spec functions below. In them, `presses` is what a
 // player does: the indexes of the buttons, in the order that they're pressed.

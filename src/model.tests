@@ -53,3 +53,21 @@ pub fn replay(door: Door, counts: [Int]) -> List<Int> {
 
   position
 }
+
+// The fewest presses that reach each position that can be reached, by a breadth-first search.
+pub fn distances(door: Door) -> Map<List<Int>, Int> {
+  var found = Map.of_pairs([(start_of(door), 0)]), queue = Deque<List<Int>>()
+  queue.push_back(start_of(door))
+  while queue.pop_front() is some(position) {
+    for button in door.buttons {
+      next = press_once(door, position, button)
+      if found.has(next) { continue }
+      found[next] = found[position] + 1
+      queue.push_back(next)
+    }
+  }
+
+  found
+}
+
+pub fn can_open(door: Door) -> Bool { distances(door).has(goal_of(door)) }

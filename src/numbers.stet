@@ -4,7 +4,7 @@ import big { Integer }
 pub fn whole(n: Int) -> Integer { Integer.from_int(n) }
 
 pub fn modulo(n: Integer, modulus: Integer) -> Integer {
-  proved require modulus.value() > 0
+  require modulus.sign() > 0
   claim result.value() == n.value().floor_mod(modulus.value())
 
   division = n.div_rem_floor(modulus) else panic("a modulus is never 0")
@@ -17,8 +17,40 @@ pub fn modulo(n: Integer, modulus: Integer) -> Integer {
   division.remainder
 }
 
-pub proof fn remainder_is_unique(n: Int, modulus: Int, quotient: Int, remainder: Int) {
-  require 0 <= remainder < modulus, n == quotient * modulus + remainder
+// Divides, and rounds down.
+pub fn quotient(n: Integer, divisor: Integer) -> Integer {
+  (n.div_rem_floor(divisor) else panic("a divisor is never 0")).quotient
+}
+
+pub fn divides(divisor: Integer, n: Integer) -> Bool { modulo(n, divisor).is_zero() }
+
+pub fn gcd(a: Integer, b: Integer) -> Integer { a.magnitude.gcd(b.magnitude).to_integer() }
+
+pub fn lcm(a: Integer, b: Integer) -> Integer { quotient(a, gcd(a, b)).mul(b) }
+
+// The greatest common divisor of a and b, as `of_a * a + of_b * b`.
+pub data Bezout { gcd: Integer, of_a: Integer, of_b: Integer }
+
+// Euclid's algorithm, for numbers that aren't negative.
+pub fn bezout(a: Integer, b: Integer) -> Bezout {
+  var last = Bezout { gcd: a, of_a: whole(1), of_b: whole(0) }
+  var next = Bezout { gcd: b, of_a: whole(0), of_b: whole(1) }
+  while not next.gcd.is_zero() {
+    times = quotient(last.gcd, next.gcd)
+    last = Bezout {
+      gcd: last.gcd.sub(times.mul(next.gcd)),
+      of_a: last.of_a.sub(times.mul(next.of_a)),
+      of_b: last.of_b.sub(times.mul(next.of_b)),
+    }
+
+    swap(edit last, edit next)
+  }
+
+  last
+}
+
+pub proof fn remainder_is_unique(n: Int, modulus: Int, times: Int, remainder: Int) {
+  require 0 <= remainder < modulus, n == times * modulus + remainder
   claim n.floor_mod(modulus) == remainder
 }
 
