@@ -95,7 +95,7 @@ pub type Outcome = solved(Counts) | blocked(List<Total>)
 pub fn Diagonal.solve(self, start: [Int], goal: [Int]) -> Outcome {
   var counts = vectors.zeros(@cycles.size), obstacles = List<Total>()
   for at, weights in @weights {
-    total = Total { weights, modulus: @modulus }
+    total = Total { weights, modulus: copy @modulus }
     gap = total.remainder_at(goal).sub(total.remainder_at(start))
 
     // The buttons can move this total by any multiple of `stride.gcd`, and by nothing else.

@@ -2,7 +2,7 @@ import cli
 import io
 import system
 import ./door_file
-import ./report
+import ./workshop
 
 // Solves a door whose buttons each turn several dials, or explains why it can't be opened.
 // FILE, or standard input, has a line for each dial and each button:
@@ -13,6 +13,7 @@ data Options { file: cli.FileOrDash? }
 
 Options is cli.Cli { file as "FILE" }
 
+const exit_impossible: u8 = 1
 const exit_bad_input: u8 = 2
 const exit_lost_output: u8 = 3
 
@@ -32,9 +33,10 @@ fn main() -> u8 {
     return complain(exit_bad_input, "{place}{mistake.message}")
   }
 
-  io.with_stdout(print => print(report.heading(door))) catch e {
+  study = workshop.study(door)
+  io.with_stdout(print => print(study.text)) catch e {
     return complain(exit_lost_output, "the output is incomplete: {e}")
   }
 
-  0
+  if study.opens { 0 } else { exit_impossible }
 }

@@ -35,3 +35,50 @@ test "input that can't be used exits with 2" with scenarios {
       == CommandResult { exit_code: 2, stderr: "dials: the input isn't UTF-8 text\n" }
   })
 }
+
+test "a door that opens gets a solution" with scenarios {
+  expected = """
+    The door has 2 dials and 2 buttons.
+
+    It opens in 9 presses, in any order:
+      red ×9
+
+    1 position in 2 can be reached (12 of 24).
+
+    """
+  with_tool(() => {
+    expect run_command("", input: observatory) == CommandResult { stdout: expected }
+  })
+}
+
+test "an impossible door gets an explanation, and exits with 1" with scenarios {
+  expected = """
+    The door has 2 dials and 2 buttons.
+
+    It can't be opened. Divide this total of the dials' positions by 2:
+      sun + moon
+    No button can alter the remainder, and the goal needs a different one:
+                        total  remainder
+      at the start          0          0
+      at the goal           3          1
+      pressing red         +2          0
+      pressing blue        +2          0
+      sun going round      -4          0
+      moon going round     -6          0
+
+    1 position in 2 can be reached (12 of 24).
+
+    """
+  with_tool(() => {
+    expect run_command("", input: observatory.replace("goal 3", "goal 2"))
+      == CommandResult { exit_code: 1, stdout: expected }
+  })
+}
+
+test "a door can start open" with scenarios {
+  with_tool(() => {
+    report = run_command("", input: "dial sun size 4 start 2 goal 2\nbutton red sun+1").stdout
+    expect report.contains("It's already open: every dial starts on its goal.\n")
+    expect report.contains("Every position can be reached (4 in all).\n")
+  })
+}

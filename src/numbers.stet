@@ -22,6 +22,20 @@ pub fn quotient(n: Integer, divisor: Integer) -> Integer {
   (n.div_rem_floor(divisor) else panic("a divisor is never 0")).quotient
 }
 
+// The remainder that's nearest to 0, such as -1 in place of 5 by 6.
+pub fn centered(n: Integer, modulus: Integer) -> Integer {
+  remainder = modulo(n, modulus)
+  if is_less(modulus, remainder.mul_int(2)) { remainder.sub(modulus) } else { remainder }
+}
+
+pub fn sum(terms: [Integer]) -> Integer {
+  var total = whole(0)
+  for term in terms { total = total.add(term) }
+  total
+}
+
+pub fn is_less(a: Integer, b: Integer) -> Bool { a.compare(b) < 0 }
+
 pub fn divides(divisor: Integer, n: Integer) -> Bool { modulo(n, divisor).is_zero() }
 
 pub fn gcd(a: Integer, b: Integer) -> Integer { a.magnitude.gcd(b.magnitude).to_integer() }

@@ -1,6 +1,100 @@
-// Puts what was found about a door into words.
+// Puts what was found about a door into words. Each function returns one paragraph.
+import big { Integer }
+import unicode
 import ./door { Door }
+import ./numbers { quotient, whole }
+import ./totals { Total }
+import ./verdict { Solution }
 
 pub fn heading(door: Door) -> Text {
   "The door has {door.dials.size.with_noun("dial")} and {door.buttons.size.with_noun("button")}.\n"
+}
+
+pub fn solution(door: Door, found: Solution) -> Text {
+  length = numbers.sum(found.counts)
+  if length.is_zero() { return "It's already open: every dial starts on its goal.\n" }
+  "It opens in {presses(length)}, in any order:\n  {combination(door, found.counts)}\n"
+}
+
+pub fn obstacle(door: Door, total: Total) -> Text {
+  var rows: List<List<Text>> = [
+    ["", "total", "remainder"],
+    total_row("at the start", total.at(door.start()), total, sign: ""),
+    total_row("at the goal", total.at(door.goal()), total, sign: ""),
+  ]
+
+  for button in door.buttons {
+    rows.push(total_row("pressing {button.name}", total.at(button.turns), total, sign: "+"))
+  }
+
+  for index, dial in door.dials {
+    lap = total.weights[index].mul_int(-dial.size)
+    if not lap.is_zero() {
+      rows.push(total_row("{dial.name} going round", lap, total, sign: "+"))
+    }
+  }
+
+  "It can't be opened. Divide this total of the dials' positions by {number(total.modulus)}:\n"
+    + "  {formula(door, total)}\n"
+    + "No button can alter the remainder, and the goal needs a different one:\n"
+    + table(rows)
+}
+
+// `sign` goes before a value that isn't negative.
+fn total_row(label: Str, value: Integer, total: Total, sign: Str) -> List<Text> {
+  shown = if value.negative { number(value) } else { sign + number(value) }
+  [label, shown, number(numbers.modulo(value, total.modulus))]
+}
+
+// As in "sun - 2×moon".
+fn formula(door: Door, total: Total) -> Text {
+  var text = ""
+  for index, weight in total.weights {
+    if weight.is_zero() { continue }
+    if not text.is_empty() {
+      text.add(if weight.negative { " - " } else { " + " })
+    } else if weight.negative {
+      text.add("-")
+    }
+
+    if weight.abs() != whole(1) { text.add("{number(weight.abs())}×") }
+    text.add(door.dials[index].name)
+  }
+
+  text
+}
+
+pub fn share(door: Door, reachable: Integer) -> Text {
+  var positions = whole(1)
+  for dial in door.dials { positions = positions.mul_int(dial.size) }
+  if reachable == positions {
+    return "Every position can be reached ({number(positions)} in all).\n"
+  }
+
+  // The positions fall into classes of one size, so the share is always 1 in a whole number.
+  "1 position in {number(quotient(positions, reachable))} can be reached"
+    + " ({number(reachable)} of {number(positions)}).\n"
+}
+
+// As in "red ×2, blue ×1".
+fn combination(door: Door, counts: [Integer]) -> Text {
+  var parts = List<Text>()
+  for index, count in counts {
+    if not count.is_zero() { parts.push("{door.buttons[index].name} ×{number(count)}") }
+  }
+
+  parts.join(", ")
+}
+
+fn number(n: Integer) -> Text { n.decimal().with_commas() }
+
+fn presses(count: Integer) -> Text {
+  if count == whole(1) { "1 press" } else { "{number(count)} presses" }
+}
+
+// An indented table with labels on the left, and numbers in the other columns.
+fn table(rows: [List<Text>]) -> Text {
+  alignments: List<unicode.Align> =
+    List.filled_by(rows[0].size, at => if at == 0 { :left } else { :right })
+  unicode.format_table(rows, alignments).lines().map(line => "  {line}\n").join("")
 }

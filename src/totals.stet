@@ -23,10 +23,10 @@ pub spec fn Total.fits(self, door: Door) -> Bool {
   }
 }
 
-// Returns the remainder at a position. For a button's turns, it's what each press adds.
-pub fn Total.remainder_at(self, values: [Int]) -> Integer {
+// Returns the total at a position. For a button's turns, it's what each press adds.
+pub fn Total.at(self, values: [Int]) -> Integer {
   require values.size == @weights.size
-  claim result.value() == @remainder(values)
+  claim result.value() == @weigh(values, @weights.size)
 
   var sum = whole(0)
   for dial, weight in @weights {
@@ -35,7 +35,14 @@ pub fn Total.remainder_at(self, values: [Int]) -> Integer {
     if values[dial] != 0 and not weight.is_zero() { sum = sum.add(weight.mul_int(values[dial])) }
   }
 
-  modulo(sum, @modulus)
+  sum
+}
+
+pub fn Total.remainder_at(self, values: [Int]) -> Integer {
+  require values.size == @weights.size
+  claim result.value() == @remainder(values)
+
+  modulo(@at(values), @modulus)
 }
 
 pub fn Total.check_fits(self, door: Door) -> Bool {

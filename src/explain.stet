@@ -1,0 +1,58 @@
+// Picks the total that explains an impossible door best, and writes it with small numbers.
+import big { Integer }
+import ./door { Door }
+import ./numbers { bezout, centered, divides, gcd, is_less, quotient, whole }
+import ./totals { Total }
+
+// A modulus is only factored this far. That can leave it larger than it need be, but not wrong.
+const largest_factor_tried = 1000
+
+// Each of the obstacles has to show that the door is impossible, and there has to be one.
+pub fn simplest(door: Door, obstacles: [Total]) -> Total {
+  choices = obstacles.map(total => with_small_weights(with_small_modulus(door, total)))
+  choices.min_by(
+    total => (
+      total.weights.count(weight => not weight.is_zero()),
+      total.modulus.magnitude.bit_length(),
+    )
+  ) else panic("an impossible door has an obstacle")
+}
+
+// A remainder that no button alters is also unaltered by any divisor of its modulus, so this takes
+// the smallest divisor that it finds by which the start and the goal still differ.
+fn with_small_modulus(door: Door, obstacle: Total) -> Total {
+  total = in_lowest_terms(obstacle)
+  gap = total.at(door.goal()).sub(total.at(door.start()))
+  candidates = List.filled_by(largest_factor_tried, n => n + 1) + door.dials.map(dial => dial.size)
+
+  var modulus = total.modulus
+  for candidate in candidates {
+    divisor = gcd(total.modulus, whole(candidate))
+    if is_less(divisor, modulus) and not divides(divisor, gap) { modulus = divisor }
+  }
+
+  Total { weights: total.weights, modulus }
+}
+
+fn in_lowest_terms(total: Total) -> Total {
+  var common = total.modulus
+  for weight in total.weights { common = gcd(common, weight) }
+  Total {
+    weights: total.weights.map(weight => quotient(weight, common)),
+    modulus: quotient(total.modulus, common),
+  }
+}
+
+// Scales the weights so that the first that can be 1 is 1, and brings them all close to 0.
+fn with_small_weights(total: Total) -> Total {
+  scale = total.weights.filter_map(weight => inverse(weight, total.modulus)).first() else whole(1)
+  Total {
+    weights: total.weights.map(weight => centered(weight.mul(scale), total.modulus)),
+    modulus: total.modulus,
+  }
+}
+
+fn inverse(n: Integer, modulus: Integer) -> Integer? {
+  common = bezout(n, modulus)
+  if common.gcd == whole(1) { common.of_a } else { none }
+}
