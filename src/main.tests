@@ -45,6 +45,11 @@ test "a door that opens gets a solution" with scenarios {
 
     1 position in 2 can be reached (12 of 24).
 
+    Each button changes nothing after a full cycle:
+      red ×12, blue ×3
+    Full cycles aside, 2 combinations change nothing. Repeat and add up these lines to get them all:
+      red ×4, blue ×1
+
     """
   with_tool(() => {
     expect run_command("", input: observatory) == CommandResult { stdout: expected }
@@ -68,6 +73,11 @@ test "an impossible door gets an explanation, and exits with 1" with scenarios {
 
     1 position in 2 can be reached (12 of 24).
 
+    Each button changes nothing after a full cycle:
+      red ×12, blue ×3
+    Full cycles aside, 2 combinations change nothing. Repeat and add up these lines to get them all:
+      red ×4, blue ×1
+
     """
   with_tool(() => {
     expect run_command("", input: observatory.replace("goal 3", "goal 2"))
@@ -80,5 +90,6 @@ test "a door can start open" with scenarios {
     report = run_command("", input: "dial sun size 4 start 2 goal 2\nbutton red sun+1").stdout
     expect report.contains("It's already open: every dial starts on its goal.\n")
     expect report.contains("Every position can be reached (4 in all).\n")
+    expect report.ends_with("  red ×4\nOnly full cycles change nothing.\n")
   })
 }

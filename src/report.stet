@@ -2,6 +2,7 @@
 import big { Integer }
 import unicode
 import ./door { Door }
+import ./idle { Idle }
 import ./numbers { quotient, whole }
 import ./totals { Total }
 import ./verdict { Solution }
@@ -74,6 +75,24 @@ pub fn share(door: Door, reachable: Integer) -> Text {
   // The positions fall into classes of one size, so the share is always 1 in a whole number.
   "1 position in {number(quotient(positions, reachable))} can be reached"
     + " ({number(reachable)} of {number(positions)}).\n"
+}
+
+pub fn idle_combinations(door: Door, idle: Idle) -> Text {
+  var text = "Each button changes nothing after a full cycle:\n  {combination(door, idle.cycles)}\n"
+  mixtures = idle.mixtures()
+  if mixtures.is_empty() { return text + "Only full cycles change nothing.\n" }
+
+  text.add(
+    if idle.count() == whole(1) {
+      "Full cycles aside, 1 combination changes nothing:\n"
+    } else {
+      "Full cycles aside, {number(idle.count())} combinations change nothing. "
+        + "Repeat and add up these lines to get them all:\n"
+    }
+  )
+
+  for counts in mixtures { text.add("  {combination(door, counts)}\n") }
+  text
 }
 
 // As in "red ×2, blue ×1".

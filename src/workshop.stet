@@ -1,6 +1,7 @@
 // Works out everything about a door, and puts the report together.
 import ./diagonal { Diagonal }
 import ./door { Door }
+import ./idle { Idle }
 import ./report
 import ./verdict
 
@@ -17,5 +18,6 @@ pub fn study(door: Door) -> Study {
   }
 
   paragraphs.push(report.share(door, diagonal.reachable()))
+  paragraphs.push(report.idle_combinations(door, Idle.of(door, diagonal)))
   Study { opens: outcome is :opens(_), text: paragraphs.join("\n") }
 }
