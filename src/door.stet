@@ -57,6 +57,16 @@ pub spec fn Door.is_opened_by(self, presses: [Int]) -> Bool {
   every dial in 0..@dials.size { @replay(presses, dial) == @dials[dial].goal }
 }
 
+pub spec fn Door.has_buttons(self, presses: [Int]) -> Bool {
+  every button in presses { 0 <= button < @buttons.size }
+}
+
+pub spec fn Door.needs_at_least(self, length: Int) -> Bool {
+  every presses: [Int] {
+    if @has_buttons(presses) and @is_opened_by(presses) { presses.size >= length }
+  }
+}
+
 // Whether the presses are those that `counts` asks for, in any order.
 pub spec fn follows(presses: [Int], counts: [Integer]) -> Bool {
   every button in 0..counts.size { presses.count_of(button) == counts[button].value() }

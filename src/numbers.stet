@@ -19,6 +19,8 @@ pub fn modulo(n: Integer, modulus: Integer) -> Integer {
 
 // Divides, and rounds down.
 pub fn quotient(n: Integer, divisor: Integer) -> Integer {
+  claim if divisor.value() > 0 { result.value() == n.value().floor_div(divisor.value()) }
+
   (n.div_rem_floor(divisor) else panic("a divisor is never 0")).quotient
 }
 

@@ -1,0 +1,291 @@
+// Why visits that pass `Plan.rules_out_fewer` leave no shorter way to open the door.
+part of plan
+
+// How far a stage's total is from its value at the goal.
+spec fn gap(stage: Stage, position: [Int]) -> Int {
+  (stage.at_goal.value() - stage.total.remainder(position)).floor_mod(stage.total.modulus.value())
+}
+
+// The fewest presses, but at least one, that add enough to the total to close the gap.
+spec fn due(stage: Stage, position: [Int]) -> Int {
+  distance = if gap(stage, position) == 0 {
+    stage.total.modulus.value()
+  } else {
+    gap(stage, position)
+  }
+
+  (distance - 1).floor_div(max(stage.stride.value(), 1)) + 1
+}
+
+spec fn moved(door: Door, position: [Int], button: Int, count: Int) -> [Int] {
+  claim result.size == door.dials.size
+  claim every dial in 0..door.dials.size {
+    result[dial] == ((position.get(dial) else 0) + count * door.turn(button, dial)).floor_mod(
+      door.dials[dial].size
+    )
+  }
+
+  range_list(0, door.dials.size).map(
+    dial => ((position.get(dial) else 0) + count * door.turn(button, dial)).floor_mod(
+      door.dials[dial].size
+    )
+  )
+}
+
+// Arriving here after `spent` presses is too late, or no better than a visit that was followed up.
+spec fn is_covered(visits: Map<Position, Visit>, position: [Int], spent: Int, bound: Int) -> Bool {
+  spent >= bound
+    or any visited, visit in visits { visited == position and visit.spent.value() <= spent }
+}
+
+// Both choices from each of a stage's visits are covered.
+spec fn is_exhausted(plan: Plan, visits: [Map<Position, Visit>], level: Int, bound: Int) -> Bool {
+  if not (0 <= level < plan.stages.size and level + 1 < visits.size) { return false }
+  stage = plan.stages[level]
+  every position, visit in visits[level] {
+    spent = visit.spent.value()
+    presses = due(stage, position)
+    spent >= bound
+      or ((gap(stage, position) != 0 or is_covered(visits[level + 1], position, spent, bound))
+        and is_covered(
+          visits[level],
+          moved(plan.door, position, stage.button, presses),
+          spent + presses,
+          bound,
+        ))
+  }
+}
+
+// The presses take the dials from this position to the goal.
+spec fn finishes(door: Door, position: [Int], presses: [Int]) -> Bool {
+  position.size == door.dials.size and every dial in 0..door.dials.size {
+    0 <= position[dial] < door.dials[dial].size
+      and (position[dial] + door.turned(presses, dial)).floor_mod(door.dials[dial].size)
+        == door.dials[dial].goal
+  }
+}
+
+// Takes `count` presses of one button out of a list.
+spec fn fewer(presses: [Int], button: Int, count: Int) -> [Int] {
+  last = presses.last() else return []
+  earlier = presses[..presses.size - 1]
+  if last == button and count > 0 {
+    fewer(earlier, button, count - 1)
+  } else {
+    fewer(earlier, button, count) + [last]
+  }
+}
+
+proof fn fewer_is_a_part(presses: [Int], button: Int, count: Int) {
+  require 0 <= count <= presses.count_of(button)
+  claim fewer(presses, button, count).size == presses.size - count
+  claim every kept in fewer(presses, button, count) { presses.has(kept) }
+
+  if presses.last() is some(last) {
+    fewer_is_a_part(
+      presses[..presses.size - 1],
+      button,
+      if last == button and count > 0 { count - 1 } else { count },
+    )
+  }
+}
+
+proof fn fewer_turns_less(door: Door, presses: [Int], button: Int, count: Int, dial: Int) {
+  require 0 <= count <= presses.count_of(button)
+  claim door.turned(presses, dial)
+    == count * door.turn(button, dial) + door.turned(fewer(presses, button, count), dial)
+
+  if presses.last() is some(last) {
+    fewer_turns_less(
+      door,
+      presses[..presses.size - 1],
+      button,
+      if last == button and count > 0 { count - 1 } else { count },
+      dial,
+    )
+  }
+}
+
+// Some of a button's presses can be made first.
+proof fn press_first(door: Door, position: [Int], presses: [Int], button: Int, count: Int) {
+  require finishes(door, position, presses), 0 <= count <= presses.count_of(button)
+  claim finishes(door, moved(door, position, button, count), fewer(presses, button, count))
+
+  rest = fewer(presses, button, count)
+  prove every dial in 0..door.dials.size {
+    (moved(door, position, button, count)[dial] + door.turned(rest, dial)).floor_mod(
+      door.dials[dial].size
+    ) == door.dials[dial].goal
+  } by {
+    fewer_turns_less(door, presses, button, count, dial)
+    numbers.reduce_before_adding(
+      position[dial] + count * door.turn(button, dial),
+      door.turned(rest, dial),
+      door.dials[dial].size,
+    )
+  }
+}
+
+proof fn last_press_first(door: Door, position: [Int], presses: [Int]) {
+  require finishes(door, position, presses), presses.size > 0
+  claim finishes(
+    door,
+    moved(door, position, presses[presses.size - 1], 1),
+    presses[..presses.size - 1],
+  )
+
+  last = presses[presses.size - 1]
+  earlier = presses[..presses.size - 1]
+  prove every dial in 0..door.dials.size {
+    (moved(door, position, last, 1)[dial] + door.turned(earlier, dial)).floor_mod(
+      door.dials[dial].size
+    ) == door.dials[dial].goal
+  } by {
+    prove door.turned(presses, dial) == door.turned(earlier, dial) + door.turn(last, dial)
+    numbers.reduce_before_adding(
+      position[dial] + door.turn(last, dial),
+      door.turned(earlier, dial),
+      door.dials[dial].size,
+    )
+  }
+}
+
+proof fn nothing_left(door: Door, position: [Int], presses: [Int]) {
+  require finishes(door, position, presses), presses.size == 0
+  claim position == door.goal()
+}
+
+// Only the stage's own button moves its total.
+proof fn button_closes_gap(plan: Plan, level: Int, position: [Int], presses: [Int]) {
+  require 0 <= level < plan.stages.size, finishes(plan.door, position, presses)
+  require every button in presses { is_pending(plan.stages, level, button) }
+  decreases presses.size
+  claim plan.stages[level].at_goal.value()
+    == (
+      plan.stages[level].total.remainder(position)
+        + presses.count_of(plan.stages[level].button) * plan.stages[level].stride.value()
+    ).floor_mod(plan.stages[level].total.modulus.value())
+
+  stage = plan.stages[level]
+  modulus = stage.total.modulus.value()
+  stride = stage.stride.value()
+  prove is_sound(plan.door, plan.stages, level)
+  if presses.last() is some(last) {
+    earlier = presses[..presses.size - 1]
+    next = moved(plan.door, position, last, 1)
+    prove is_pending(plan.stages, level, last)
+    last_press_first(plan.door, position, presses)
+    button_closes_gap(plan, level, next, earlier)
+    totals.press_adds(stage.total, plan.door, position, last, 1, next)
+    here = stage.total.remainder(position)
+    rest = earlier.count_of(stage.button) * stride
+    if last == stage.button {
+      prove presses.count_of(stage.button) * stride == rest + stride
+      numbers.reduce_before_adding(here + stride.floor_mod(modulus), rest, modulus)
+      numbers.reduce_before_adding(stride, here + rest, modulus)
+    } else {
+      prove stage.total.remainder(plan.door.buttons[last].turns) == 0
+      prove presses.count_of(stage.button) * stride == rest
+      numbers.reduce_before_adding(here, rest, modulus)
+    }
+  } else {
+    nothing_left(plan.door, position, presses)
+  }
+}
+
+// So the button is either not pressed, and there's no gap, or pressed at least as often as is due.
+proof fn enough_presses(stage: Stage, position: [Int], count: Int) {
+  require count >= 0, stage.stride.value() > 0
+  require stage.at_goal.value()
+    == (stage.total.remainder(position) + count * stage.stride.value()).floor_mod(
+      stage.total.modulus.value()
+    )
+  claim if count == 0 { gap(stage, position) == 0 } else { 1 <= due(stage, position) <= count }
+
+  modulus = stage.total.modulus.value()
+  here = stage.total.remainder(position)
+  added = count * stage.stride.value()
+  numbers.reduce_before_adding(here + added, -here, modulus)
+  prove gap(stage, position) == added.floor_mod(modulus)
+  if count > 0 {
+    prove added > 0
+    distance = if gap(stage, position) == 0 { modulus } else { gap(stage, position) }
+    prove 0 < distance <= added
+    quotient_bound(distance - 1, stage.stride.value(), count)
+  }
+}
+
+spec fn is_complete(plan: Plan, visits: [Map<Position, Visit>], bound: Int) -> Bool {
+  visits.size == plan.stages.size + 1
+    and (every level in 0..plan.stages.size { is_exhausted(plan, visits, level, bound) })
+    and not (visits[plan.stages.size].get(plan.door.goal()) is some(end)
+      and end.spent.value() < bound)
+}
+
+// Follows a way to the goal through the visits, which it can only leave by reaching the bound.
+proof fn follow(
+  plan: Plan,
+  visits: [Map<Position, Visit>],
+  bound: Int,
+  level: Int,
+  position: [Int],
+  spent: Int,
+  presses: [Int],
+) {
+  require is_complete(plan, visits, bound), 0 <= level <= plan.stages.size
+  require is_covered(visits[level], position, spent, bound), finishes(plan.door, position, presses)
+  require every button in presses { is_pending(plan.stages, level, button) }
+  decreases (presses.size, plan.stages.size - level)
+  claim spent + presses.size >= bound
+
+  if spent >= bound { return }
+  if level == plan.stages.size {
+    prove presses.size == 0 by {
+      if presses.size > 0 { prove is_pending(plan.stages, level, presses[0]) }
+    }
+
+    nothing_left(plan.door, position, presses)
+    return
+  }
+
+  stage = plan.stages[level]
+  count = presses.count_of(stage.button)
+  prove is_sound(plan.door, plan.stages, level) and is_exhausted(plan, visits, level, bound)
+  button_closes_gap(plan, level, position, presses)
+  enough_presses(stage, position, count)
+  if count == 0 {
+    follow(plan, visits, bound, level + 1, position, spent, presses)
+  } else {
+    now = due(stage, position)
+    press_first(plan.door, position, presses, stage.button, now)
+    fewer_is_a_part(presses, stage.button, now)
+    follow(
+      plan,
+      visits,
+      bound,
+      level,
+      moved(plan.door, position, stage.button, now),
+      spent + now,
+      fewer(presses, stage.button, now),
+    )
+  }
+}
+
+proof fn nothing_is_shorter(plan: Plan, visits: [Map<Position, Visit>], bound: Int) {
+  require is_complete(plan, visits, bound), is_covered(visits[0], plan.door.start(), 0, bound)
+  claim plan.door.needs_at_least(bound)
+
+  prove every presses: [Int] {
+    if plan.door.has_buttons(presses) and plan.door.is_opened_by(presses) { presses.size >= bound }
+  } by {
+    prove every dial in 0..plan.door.dials.size {
+      (plan.door.dials[dial].start + plan.door.turned(presses, dial)).floor_mod(
+        plan.door.dials[dial].size
+      ) == plan.door.dials[dial].goal
+    } by {
+      door.replay_is_a_sum(plan.door, presses, dial)
+    }
+
+    follow(plan, visits, bound, 0, plan.door.start(), 0, presses)
+  }
+}
