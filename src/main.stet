@@ -9,9 +9,14 @@ import ./workshop
 //   dial sun size 4 start 0 goal 1
 //   dial moon size 6 start 0 goal 3
 //   button red sun+1 moon-1
-data Options { file: cli.FileOrDash? }
+data Options {
+  file: cli.FileOrDash?,
+  search: SearchLimit?,  // keep up to N positions while looking for a shortest solution
+}
 
-Options is cli.Cli { file as "FILE" }
+type SearchLimit = Int where it >= 0, "can't be negative"
+
+Options is cli.Cli { file as "FILE", search as "--search N" }
 
 const exit_impossible: u8 = 1
 const exit_bad_input: u8 = 2
@@ -33,7 +38,7 @@ fn main() -> u8 {
     return complain(exit_bad_input, "{place}{mistake.message}")
   }
 
-  study = workshop.study(door)
+  study = workshop.study(door, options.search)
   io.with_stdout(print => print(study.text)) catch e {
     return complain(exit_lost_output, "the output is incomplete: {e}")
   }

@@ -40,8 +40,9 @@ test "a door that opens gets a solution" with scenarios {
   expected = """
     The door has 2 dials and 2 buttons.
 
-    It opens in 9 presses, in any order:
-      red ×9
+    It opens in 2 presses, in any order:
+      red ×1, blue ×1
+    That's the shortest: every way with fewer presses has been ruled out.
 
     1 position in 2 can be reached (12 of 24).
 
@@ -91,5 +92,14 @@ test "a door can start open" with scenarios {
     expect report.contains("It's already open: every dial starts on its goal.\n")
     expect report.contains("Every position can be reached (4 in all).\n")
     expect report.ends_with("  red ×4\nOnly full cycles change nothing.\n")
+  })
+}
+
+test "a solution isn't called shortest if the search was cut short" with scenarios {
+  with_tool(() => {
+    report = run_command("--search 2", input: observatory).stdout
+    expect report.contains("There may be a shorter way, but it takes at least 1 press.")
+    expect not report.contains("shortest")
+    expect run_command("--search -1", input: observatory).exit_code == 2
   })
 }

@@ -31,6 +31,8 @@ pub fn centered(n: Integer, modulus: Integer) -> Integer {
 }
 
 pub fn sum(terms: [Integer]) -> Integer {
+  claim result.value() == terms.sum(term => term.value())
+
   var total = whole(0)
   for term in terms { total = total.add(term) }
   total

@@ -12,9 +12,16 @@ pub fn heading(door: Door) -> Text {
 }
 
 pub fn solution(door: Door, found: Solution) -> Text {
-  length = numbers.sum(found.counts)
+  length = found.length()
   if length.is_zero() { return "It's already open: every dial starts on its goal.\n" }
-  "It opens in {presses(length)}, in any order:\n  {combination(door, found.counts)}\n"
+
+  standing = if found.is_shortest() {
+    "That's the shortest: every way with fewer presses has been ruled out."
+  } else {
+    "There may be a shorter way, but it takes at least {presses(found.at_least)}. A larger --search looks further."
+  }
+
+  "It opens in {presses(length)}, in any order:\n  {combination(door, found.counts)}\n{standing}\n"
 }
 
 pub fn obstacle(door: Door, total: Total) -> Text {

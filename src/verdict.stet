@@ -1,14 +1,23 @@
 // Decides whether a door opens. Nothing is returned from here until a proved check has accepted it.
+import big { Integer }
 import ./diagonal { Diagonal }
 import ./door { Counts, Door, follows }
 import ./explain
+import ./numbers
+import ./search
 import ./totals { Total }
 
-pub data Solution { counts: Counts }
+// No solution has fewer than `at_least` presses.
+pub data Solution { counts: Counts, at_least: Integer }
+
+pub fn Solution.length(self) -> Integer { numbers.sum(@counts) }
+
+pub fn Solution.is_shortest(self) -> Bool { @length().compare(@at_least) == 0 }
 
 pub type Verdict = opens(Solution) | impossible(Total)
 
-pub fn decide(door: Door, diagonal: Diagonal) -> Verdict {
+// The search for a shortest solution keeps at most about `search_limit` positions.
+pub fn decide(door: Door, diagonal: Diagonal, search_limit: Int) -> Verdict {
   // Replaying a solution, in any order, leaves every dial on its goal.
   claim if result is :opens(solution) {
     solution.counts.size == door.buttons.size
@@ -18,6 +27,13 @@ pub fn decide(door: Door, diagonal: Diagonal) -> Verdict {
       }
   }
 
+  // Nothing opens the door in fewer presses than the bound, or than a solution that's called
+  // shortest.
+  claim if result is :opens(solution) { door.needs_at_least(solution.at_least.value()) }
+  claim if result is :opens(solution) and solution.is_shortest() {
+    door.needs_at_least(solution.counts.sum(count => count.value()))
+  }
+
   // An impossible door comes with a total whose remainder no presses alter, and really can't open.
   claim if result is :impossible(total) { total.blocks(door) }
   claim if result is :impossible(_) {
@@ -25,9 +41,11 @@ pub fn decide(door: Door, diagonal: Diagonal) -> Verdict {
   }
 
   match diagonal.solve(door.start(), door.goal()) {
-    :solved(counts) => {
+    :solved(first) => {
+      findings = search.shortest(door, numbers.sum(first), search_limit)
+      counts = findings.found else first
       if not door.leads_to(counts, door.goal()) { panic("the solution misses the goal") }
-      :opens(Solution { counts })
+      :opens(Solution { counts, at_least: findings.at_least })
     }
     :blocked(obstacles) => {
       total = explain.simplest(door, obstacles)

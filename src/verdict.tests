@@ -1,6 +1,13 @@
 import ./model { distances, door_of, goal_of, ints, replay, small_door, start_of }
 
-fn verdict_on(door: Door) -> Verdict { decide(door, Diagonal.of(door)) }
+fn verdict_on(door: Door, limit: Int = 100_000) -> Verdict {
+  decide(door, Diagonal.of(door), limit)
+}
+
+fn solution_of(door: Door, limit: Int = 100_000) -> Solution {
+  :opens(solution) = verdict_on(door, limit) else panic("the door is impossible")
+  solution
+}
 
 fn plain_remainder(total: Total, position: [Int]) -> Int {
   var sum = 0
@@ -11,7 +18,11 @@ fn plain_remainder(total: Total, position: [Int]) -> Int {
 test "the verdict agrees with a player who tries everything" (seed: u64) {
   door = small_door(seed)
   match verdict_on(door) {
-    :opens(solution) => expect replay(door, ints(solution.counts)) == goal_of(door)
+    :opens(solution) => {
+      expect replay(door, ints(solution.counts)) == goal_of(door)
+      expect solution.is_shortest()
+      expect ints(solution.counts).sum() == distances(door)[goal_of(door)]
+    }
     :impossible(total) => {
       at_start = plain_remainder(total, start_of(door))
       expect plain_remainder(total, goal_of(door)) != at_start
@@ -30,4 +41,31 @@ test "an explanation has few dials and small numbers" {
   expect explanation([(12, 1), (12, 3)], [[1, 1]]) == "[1, -1] by 3"
   expect explanation([(4, 1), (6, 2), (5, 1)], [[1, 1, 0]]) == "[0, 0, 1] by 5"
   expect explanation([(1009, 1), (1013, 1)], [[0, 0]]) == "[1, 0] by 1009"
+}
+
+test "a search that's cut short claims no more than it has shown" (seed: u64) {
+  door = small_door(seed)
+  fewest = distances(door).get(goal_of(door)) else return
+  for limit in 0..20 {
+    solution = solution_of(door, limit)
+    expect replay(door, ints(solution.counts)) == goal_of(door)
+    expect ints([solution.at_least])[0] <= fewest
+    if solution.is_shortest() { expect ints(solution.counts).sum() == fewest }
+  }
+}
+
+test "a huge number of presses is shown shortest without trying each" {
+  sizes = [1_000_000_007, 1_000_000_009, 998_244_353]
+  door = door_of(sizes.map(size => (size, size - 1)), [[1, 1, 1]])
+  expect solution_of(door, limit: 5).is_shortest()
+}
+
+test "dials that share no button are searched one after another" {
+  // Each of 20 dials has a button to go forward, and further down the list one to go back.
+  turns = List.filled_by(40, button => List.filled_by(20, dial => {
+    if button == dial { 1 } else if button == dial + 20 { -1 } else { 0 }
+  }))
+
+  solution = solution_of(door_of(List.filled(20, (10, 7)), turns), limit: 1000)
+  expect solution.is_shortest() and ints(solution.counts).sum() == 60
 }

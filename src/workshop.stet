@@ -7,9 +7,14 @@ import ./verdict
 
 pub data Study { opens: Bool, text: Text }
 
-pub fn study(door: Door) -> Study {
+// A position takes room for each dial, and about as much as 30 more do, so this allows the same
+// memory for any door.
+fn default_search_limit(door: Door) -> Int { 50_000_000 / (door.dials.size + 30) }
+
+pub fn study(door: Door, search_limit: Int?) -> Study {
+  limit = search_limit else default_search_limit(door)
   diagonal = Diagonal.of(door)
-  outcome = verdict.decide(door, diagonal)
+  outcome = verdict.decide(door, diagonal, limit)
 
   var paragraphs: List<Text> = [report.heading(door)]
   match outcome {
