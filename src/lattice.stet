@@ -94,7 +94,7 @@ fn Lattice.swap_with_previous(edit self, at: Size, new_volume: Integer) {
   @shadows[at].push(overlap)
 
   for edit shadow in @shadows[at + 1..] {
-    on_second = shadow[at]
+    on_second = copy shadow[at]
     shadow[at] =
       quotient(@volumes[at + 1].mul(shadow[at - 1]).sub(overlap.mul(on_second)), @volumes[at])
     shadow[at - 1] =

@@ -5,6 +5,7 @@ import ./door { Counts, Door, follows }
 import ./explain
 import ./numbers
 import ./search
+import ./shorten
 import ./totals { Total }
 
 // No solution has fewer than `at_least` presses.
@@ -43,7 +44,7 @@ pub fn decide(door: Door, diagonal: Diagonal, search_limit: Int) -> Verdict {
   match diagonal.solve(door.start(), door.goal()) {
     :solved(first) => {
       findings = search.shortest(door, numbers.sum(first), search_limit)
-      counts = findings.found else first
+      counts = findings.found else shorten.shorten(door, diagonal, first, findings.at_least)
       if not door.leads_to(counts, door.goal()) { panic("the solution misses the goal") }
       :opens(Solution { counts, at_least: findings.at_least })
     }

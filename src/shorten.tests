@@ -1,0 +1,32 @@
+import ./model { door_of, goal_of, ints, replay, small_door }
+
+// Returns the equations' first solution and the shortened one.
+fn before_and_after(door: Door) -> (List<Int>, List<Int>)? {
+  diagonal = Diagonal.of(door)
+  :solved(first) = diagonal.solve(door.start(), door.goal()) else return none
+  (ints(first), ints(shorten(door, diagonal, first, whole(0))))
+}
+
+test "a shortened solution still opens the door, and is no longer" (seed: u64) {
+  door = small_door(seed)
+  (before, after) = before_and_after(door) else return
+  expect replay(door, after) == goal_of(door)
+  expect after.sum() <= before.sum()
+}
+
+test "a huge dial is turned the short way round" {
+  door = door_of([(1_000_000_000, 700_000_000)], [[1], [-1]])
+  expect before_and_after(door)?.1 == [0, 300_000_000]
+}
+
+test "dials with no common factor get a solution of sensible length" {
+  sizes = [11, 13, 17, 19, 23, 29, 31, 37]
+  turns = List.filled_by(8, button => sizes.map(size => (button + 2).pow(button + 3) % size))
+  planted = [3, 1, 4, 1, 5, 9, 2, 6]
+  goal = replay(door_of(sizes.map(size => (size, 0)), turns), planted)
+  door = door_of(List.filled_by(8, dial => (sizes[dial], goal[dial])), turns)
+
+  (before, after) = before_and_after(door) else panic("the planted presses open the door")
+  expect before.sum() > 1_000_000
+  expect after == planted
+}
