@@ -23,10 +23,12 @@ pub fn pivots(rows: [Vector], moduli: [Integer], columns: Size) -> List<Vector> 
   found
 }
 
-// Takes multiples of the pivots from `from` on off a vector, until its entries are below theirs.
-pub fn reduce(edit vector: Vector, by: [Vector], from: Size, moduli: [Integer]) {
+// Takes multiples of the pivots from `from` on off a vector. That leaves its entries below theirs
+// if `rounding` is `:floor`, and within half of theirs from 0 if it's to the nearest.
+pub fn reduce(edit vector: Vector, by: [Vector], from: Size, moduli: [Integer], rounding: Round) {
   for column in from..by.size {
-    times = quotient(vector[column], by[column][column])
+    times =
+      vector[column].div_rounded(by[column][column], rounding) else panic("a pivot is never 0")
     vectors.add_multiple(edit vector, times.neg(), by[column], moduli)
   }
 }

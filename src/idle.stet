@@ -19,7 +19,7 @@ pub fn Idle.of(door: Door, diagonal: Diagonal) -> Idle {
   pivots = echelon.pivots(diagonal.idle_combinations(), cycles, cycles.size)
   basis = List.filled_by(pivots.size, button => {
     var counts = copy pivots[button]
-    echelon.reduce(edit counts, pivots, button + 1, cycles)
+    echelon.reduce(edit counts, pivots, button + 1, cycles, :floor)
     counts
   })
 
