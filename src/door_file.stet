@@ -101,3 +101,17 @@ fn parse_number(line: Line, what: Str, word: Str, low: Int, high: Int) -> Int {
   if word.to_int() is some(number) and low <= number <= high { return number }
   fail line.mistake("{what} has to be a whole number from {low} to {high}, but is `{word}`")
 }
+
+// Returns the line that `parse` reads as this button.
+pub fn button_line(dials: [Dial], button: Button) -> Text {
+  var line = "button {button.name}"
+  for index, turn in button.turns {
+    if turn != 0 { line.add(" {dials[index].name}{signed(turn)}") }
+  }
+
+  line
+}
+
+pub fn signed(turn: Int) -> Text {
+  if turn > 0 { "+{turn}" } else { "{turn}" }
+}

@@ -1,3 +1,5 @@
+import ./model { small_door }
+
 const sun = "dial sun size 4 start 0 goal 1\n"
 
 // Returns the mistake that the text is refused for.
@@ -51,4 +53,12 @@ test "a damaged file is read or refused, and never crashes" (at: u8, new_byte: u
   index = Int(at) % bytes.size
   if new_byte is some(byte) { bytes[index] = byte } else { bytes.truncate(index) }
   _ = refusal(bytes.utf8_lossy())
+}
+
+test "a button's line reads back as that button" (seed: u64) {
+  door = small_door(seed)
+  lines = door.dials.map(
+    dial => "dial {dial.name} size {dial.size} start {dial.start} goal {dial.goal}"
+  ) + door.buttons.map(button => button_line(door.dials, button))
+  expect parse(lines.join("\n")) == door
 }

@@ -57,7 +57,7 @@ test "a door that opens gets a solution" with scenarios {
   })
 }
 
-test "an impossible door gets an explanation, and exits with 1" with scenarios {
+test "an impossible door gets an explanation and a rescue, and exits with 1" with scenarios {
   expected = """
     The door has 2 dials and 2 buttons.
 
@@ -79,6 +79,15 @@ test "an impossible door gets an explanation, and exits with 1" with scenarios {
     Full cycles aside, 2 combinations change nothing. Repeat and add up these lines to get them all:
       red ×4, blue ×1
 
+    To rescue it, rewire blue:
+      turn sun by +1 instead of 0
+    No smaller change to one wire would do. Its line becomes:
+      button blue sun+1 moon+2
+
+    The rewired door opens in 1 press:
+      blue ×1
+    That's the shortest: every way with fewer presses has been ruled out.
+
     """
   with_tool(() => {
     expect run_command("", input: observatory.replace("goal 3", "goal 2"))
@@ -89,7 +98,7 @@ test "an impossible door gets an explanation, and exits with 1" with scenarios {
 test "a door can start open" with scenarios {
   with_tool(() => {
     report = run_command("", input: "dial sun size 4 start 2 goal 2\nbutton red sun+1").stdout
-    expect report.contains("It's already open: every dial starts on its goal.\n")
+    expect report.contains("It is already open: every dial starts on its goal.\n")
     expect report.contains("Every position can be reached (4 in all).\n")
     expect report.ends_with("  red ×4\nOnly full cycles change nothing.\n")
   })
@@ -101,5 +110,23 @@ test "a solution isn't called shortest if the search was cut short" with scenari
     expect report.contains("There may be a shorter way, but it takes at least 1 press.")
     expect not report.contains("shortest")
     expect run_command("--search -1", input: observatory).exit_code == 2
+  })
+}
+
+test "a rescue of several wires isn't called the smallest" with scenarios {
+  door = """
+    dial sun size 4 start 0 goal 1
+    dial moon size 6 start 0 goal 1
+    button red sun+2
+    button blue moon+2
+    """
+  with_tool(() => {
+    expect run_command("", input: door).stdout.contains("""
+      To rescue it, rewire red:
+        turn sun by +1 instead of +2
+        turn moon by +1 instead of 0
+      Its line becomes:
+        button red sun+1 moon+1
+      """)
   })
 }

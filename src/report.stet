@@ -2,18 +2,22 @@
 import big { Integer }
 import unicode
 import ./door { Door }
+import ./door_file { signed }
 import ./idle { Idle }
 import ./numbers { quotient, whole }
 import ./totals { Total }
-import ./verdict { Solution }
+import ./verdict { Rescue, Solution }
 
 pub fn heading(door: Door) -> Text {
   "The door has {door.dials.size.with_noun("dial")} and {door.buttons.size.with_noun("button")}.\n"
 }
 
-pub fn solution(door: Door, found: Solution) -> Text {
+// `subject` is what to call the door.
+pub fn solution(subject: Str, door: Door, found: Solution) -> Text {
   length = found.length()
-  if length.is_zero() { return "It's already open: every dial starts on its goal.\n" }
+  if length.is_zero() {
+    return "{subject} is already open: every dial starts on its goal.\n"
+  }
 
   standing = if found.is_shortest() {
     "That's the shortest: every way with fewer presses has been ruled out."
@@ -21,7 +25,8 @@ pub fn solution(door: Door, found: Solution) -> Text {
     "There may be a shorter way, but it takes at least {presses(found.at_least)}. A larger --search looks further."
   }
 
-  "It opens in {presses(length)}, in any order:\n  {combination(door, found.counts)}\n{standing}\n"
+  order = if found.counts.count(count => not count.is_zero()) > 1 { ", in any order" } else { "" }
+  "{subject} opens in {presses(length)}{order}:\n  {combination(door, found.counts)}\n{standing}\n"
 }
 
 pub fn obstacle(door: Door, total: Total) -> Text {
@@ -70,6 +75,21 @@ fn formula(door: Door, total: Total) -> Text {
   }
 
   text
+}
+
+pub fn rescue(door: Door, found: Rescue) -> Text {
+  before = door.buttons[found.rewiring.button]
+  after = found.door.buttons[found.rewiring.button]
+  var text = "To rescue it, rewire {before.name}:\n"
+  for index, dial in door.dials {
+    if after.turns[index] == before.turns[index] { continue }
+    text.add(
+      "  turn {dial.name} by {signed(after.turns[index])} instead of {signed(before.turns[index])}\n"
+    )
+  }
+
+  if found.rewiring.is_smallest { text.add("No smaller change to one wire would do. ") }
+  text + "Its line becomes:\n  {door_file.button_line(door.dials, after)}\n"
 }
 
 pub fn share(door: Door, reachable: Integer) -> Text {

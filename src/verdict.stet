@@ -4,6 +4,7 @@ import ./diagonal { Diagonal }
 import ./door { Counts, Door, follows }
 import ./explain
 import ./numbers
+import ./rewire { Rewiring }
 import ./search
 import ./shorten
 import ./totals { Total }
@@ -13,24 +14,29 @@ pub data Solution { counts: Counts, at_least: Integer }
 
 pub fn Solution.length(self) -> Integer { numbers.sum(@counts) }
 
-pub fn Solution.is_shortest(self) -> Bool { @length().compare(@at_least) == 0 }
+pub fn Solution.is_shortest(self) -> Bool {
+  claim result == (@counts.sum(count => count.value()) == @at_least.value())
+
+  @length().compare(@at_least) == 0
+}
+
+// Replaying the solution, in any order, leaves every dial on its goal.
+pub spec fn Solution.opens(self, door: Door) -> Bool {
+  @counts.size == door.buttons.size
+    and (every count in @counts { count.value() >= 0 })
+    and every presses: [Int] {
+      if follows(presses, @counts) { door.is_opened_by(presses) }
+    }
+}
+
+// Nothing opens the door in fewer presses than the bound.
+pub spec fn Solution.is_bounded(self, door: Door) -> Bool { door.needs_at_least(@at_least.value()) }
 
 pub type Verdict = opens(Solution) | impossible(Total)
 
 // The search for a shortest solution keeps at most about `search_limit` positions.
 pub fn decide(door: Door, diagonal: Diagonal, search_limit: Int) -> Verdict {
-  // Replaying a solution, in any order, leaves every dial on its goal.
-  claim if result is :opens(solution) {
-    solution.counts.size == door.buttons.size
-      and (every count in solution.counts { count.value() >= 0 })
-      and every presses: [Int] {
-        if follows(presses, solution.counts) { door.is_opened_by(presses) }
-      }
-  }
-
-  // Nothing opens the door in fewer presses than the bound, or than a solution that's called
-  // shortest.
-  claim if result is :opens(solution) { door.needs_at_least(solution.at_least.value()) }
+  claim if result is :opens(solution) { solution.opens(door) and solution.is_bounded(door) }
   claim if result is :opens(solution) and solution.is_shortest() {
     door.needs_at_least(solution.counts.sum(count => count.value()))
   }
@@ -54,4 +60,26 @@ pub fn decide(door: Door, diagonal: Diagonal, search_limit: Int) -> Verdict {
       :impossible(total)
     }
   }
+}
+
+// `door` is the door after the rewiring, and `solution` opens it.
+pub data Rescue { rewiring: Rewiring, door: Door, solution: Solution }
+
+// The door has to be impossible, and to have a button.
+pub fn rescue(door: Door, diagonal: Diagonal, search_limit: Int) -> Rescue {
+  claim result.solution.opens(result.door) and result.solution.is_bounded(result.door)
+
+  // The dials, their starts and their goals stay as they were, and so do all the buttons but one.
+  claim result.door.dials == door.dials and result.door.buttons.size == door.buttons.size
+  claim every other in 0..door.buttons.size {
+    other == result.rewiring.button or result.door.buttons[other] == door.buttons[other]
+  }
+
+  rewiring = rewire.propose(door, diagonal)
+  rewired = rewiring.applied_to(door)
+  :opens(solution) = decide(rewired, Diagonal.of(rewired), search_limit) else {
+    panic("the rewired door is still impossible")
+  }
+
+  Rescue { rewiring, door: rewired, solution }
 }

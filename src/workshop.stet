@@ -18,11 +18,17 @@ pub fn study(door: Door, search_limit: Int?) -> Study {
 
   var paragraphs: List<Text> = [report.heading(door)]
   match outcome {
-    :opens(solution) => paragraphs.push(report.solution(door, solution))
+    :opens(solution) => paragraphs.push(report.solution("It", door, solution))
     :impossible(total) => paragraphs.push(report.obstacle(door, total))
   }
 
   paragraphs.push(report.share(door, diagonal.reachable()))
   paragraphs.push(report.idle_combinations(door, Idle.of(door, diagonal)))
+  if outcome is :impossible(_) {
+    rescue = verdict.rescue(door, diagonal, limit)
+    paragraphs.push(report.rescue(door, rescue))
+    paragraphs.push(report.solution("The rewired door", rescue.door, rescue.solution))
+  }
+
   Study { opens: outcome is :opens(_), text: paragraphs.join("\n") }
 }
