@@ -11,6 +11,7 @@ import ./workshop
 //   button red sun+1 moon-1
 data Options {
   file: cli.FileOrDash?,
+  replay: Bool,          // show where the dials point after each button's presses
   search: SearchLimit?,  // keep up to N positions while looking for a shortest solution
 }
 
@@ -38,7 +39,7 @@ fn main() -> u8 {
     return complain(exit_bad_input, "{place}{mistake.message}")
   }
 
-  study = workshop.study(door, options.search)
+  study = workshop.study(door, options.search, options.replay)
   io.with_stdout(print => print(study.text)) catch e {
     return complain(exit_lost_output, "the output is incomplete: {e}")
   }

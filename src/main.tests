@@ -130,3 +130,18 @@ test "a rescue of several wires isn't called the smallest" with scenarios {
       """)
   })
 }
+
+test "--replay shows the dials ending on their goals" with scenarios {
+  with_tool(() => {
+    expect run_command("--replay", input: observatory).stdout.contains("""
+      ruled out.
+
+                 sun  moon
+        start      0     0
+        red ×1     1     1
+        blue ×1    1     3
+        goal       1     3
+
+      """)
+  })
+}

@@ -29,6 +29,27 @@ pub fn solution(subject: Str, door: Door, found: Solution) -> Text {
   "{subject} opens in {presses(length)}{order}:\n  {combination(door, found.counts)}\n{standing}\n"
 }
 
+// Shows where the dials point after each button's presses.
+pub fn replay(door: Door, counts: [Integer]) -> Text {
+  var position = door.start()
+  var rows: List<List<Text>> = [
+    [""] + door.dials.map(dial => dial.name),
+    position_row("start", position),
+  ]
+  for index, count in counts {
+    if count.is_zero() { continue }
+    position = door.press(position, index, count)
+    rows.push(position_row("{door.buttons[index].name} ×{number(count)}", position))
+  }
+
+  rows.push(position_row("goal", door.goal()))
+  table(rows)
+}
+
+fn position_row(label: Text, position: [Int]) -> List<Text> {
+  [label] + position.map(at => at.with_commas())
+}
+
 pub fn obstacle(door: Door, total: Total) -> Text {
   var rows: List<List<Text>> = [
     ["", "total", "remainder"],

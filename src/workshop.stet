@@ -3,7 +3,7 @@ import ./diagonal { Diagonal }
 import ./door { Door }
 import ./idle { Idle }
 import ./report
-import ./verdict
+import ./verdict { Solution }
 
 pub data Study { opens: Bool, text: Text }
 
@@ -11,14 +11,14 @@ pub data Study { opens: Bool, text: Text }
 // memory for any door.
 fn default_search_limit(door: Door) -> Int { 50_000_000 / (door.dials.size + 30) }
 
-pub fn study(door: Door, search_limit: Int?) -> Study {
+pub fn study(door: Door, search_limit: Int?, replays: Bool) -> Study {
   limit = search_limit else default_search_limit(door)
   diagonal = Diagonal.of(door)
   outcome = verdict.decide(door, diagonal, limit)
 
   var paragraphs: List<Text> = [report.heading(door)]
   match outcome {
-    :opens(solution) => paragraphs.push(report.solution("It", door, solution))
+    :opens(solution) => paragraphs.push(opening("It", door, solution, replays))
     :impossible(total) => paragraphs.push(report.obstacle(door, total))
   }
 
@@ -27,8 +27,13 @@ pub fn study(door: Door, search_limit: Int?) -> Study {
   if outcome is :impossible(_) {
     rescue = verdict.rescue(door, diagonal, limit)
     paragraphs.push(report.rescue(door, rescue))
-    paragraphs.push(report.solution("The rewired door", rescue.door, rescue.solution))
+    paragraphs.push(opening("The rewired door", rescue.door, rescue.solution, replays))
   }
 
   Study { opens: outcome is :opens(_), text: paragraphs.join("\n") }
+}
+
+fn opening(subject: Str, door: Door, solution: Solution, replays: Bool) -> Text {
+  text = report.solution(subject, door, solution)
+  if replays { "{text}\n{report.replay(door, solution.counts)}" } else { text }
 }
