@@ -1,0 +1,64 @@
+#!/bin/sh
+# Runs the built program, $PROGRAM, on large doors and with output that can't be written.
+set -eu
+
+# Runs the program, saves what it prints in the files out and err, and checks its exit code.
+expect_exit() {
+  expected=$1
+  shift
+  code=0
+  "$PROGRAM" "$@" > out 2> err || code=$?
+  [ "$code" = "$expected" ] || { echo "$*: exited with $code, not $expected: $(cat err)"; exit 1; }
+}
+
+expect_text() {
+  grep -qF -- "$1" out || { echo "expected '$1', but got: $(cut -c1-200 out)"; exit 1; }
+}
+
+# Lights Out on a square of side $1, where each button flips its own light and those beside it.
+# The goal is to light them all, or only the first if $2 is "corner".
+lights_out() {
+  awk -v side="$1" -v goal="$2" 'BEGIN {
+    for (i = 0; i < side * side; i++) {
+      print "dial d" i " size 2 start 0 goal " (goal == "all" || i == 0)
+      line = "button b" i " d" i "+1"
+      if (i % side > 0) line = line " d" (i - 1) "+1"
+      if (i % side < side - 1) line = line " d" (i + 1) "+1"
+      if (i >= side) line = line " d" (i - side) "+1"
+      if (i < side * (side - 1)) line = line " d" (i + side) "+1"
+      print line
+    }
+  }'
+}
+
+# These figures are well known for Lights Out.
+lights_out 5 all | expect_exit 0
+expect_text "It opens in 15 presses"
+expect_text "That's the shortest"
+expect_text "1 position in 4 can be reached (8,388,608 of 33,554,432)"
+expect_text "3 combinations change nothing"
+
+lights_out 5 corner | expect_exit 1
+expect_text "It can't be opened"
+expect_text "No smaller change to one wire would do"
+
+lights_out 20 all > door
+expect_exit 0 door
+expect_text "It opens in 224 presses"
+expect_text "That's the shortest"
+
+# This one is too large for the default search, which has to stop by itself and say so.
+cat > door <<'END'
+dial wheel size 1000000000 start 0 goal 700000000
+button forward wheel+1
+button back wheel-1
+END
+expect_exit 0 door
+expect_text "back ×300,000,000"
+expect_text "There may be a shorter way"
+
+if [ -w /dev/full ]; then
+  code=0
+  "$PROGRAM" --search 0 door > /dev/full 2> err || code=$?
+  [ "$code" = 3 ] || { echo "lost output exited with $code, not 3"; exit 1; }
+fi
