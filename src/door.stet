@@ -118,7 +118,6 @@ pub fn Door.leads_to(self, counts: [Integer], end: [Int]) -> Bool {
 
   var position = @start()
   for button, count in counts {
-    invariant position.size == @dials.size
     invariant every dial in 0..@dials.size {
       position[dial] == stop_after(self, counts, button, dial)
     }

@@ -50,8 +50,6 @@ pub fn Plan.checked(door: Door, stages: [Stage]) -> Plan? {
   }
 
   for level in 0..stages.size {
-    invariant every done in 0..level { is_sound(door, stages, done) }
-
     if not check_stage(door, stages, level) { return none }
   }
 

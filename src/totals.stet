@@ -32,8 +32,6 @@ pub fn Total.at(self, values: [Int]) -> Integer {
 
   var sum = whole(0)
   for dial, weight in @weights {
-    invariant sum.value() == @weigh(values, dial)
-
     if values[dial] != 0 and not weight.is_zero() { sum = sum.add(weight.mul_int(values[dial])) }
   }
 

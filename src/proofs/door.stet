@@ -18,11 +18,6 @@ pub proof fn replay_is_a_sum(door: Door, presses: [Int], dial: Int) {
   if presses.last() is some(last) {
     earlier = presses[..presses.size - 1]
     replay_is_a_sum(door, earlier, dial)
-    numbers.reduce_before_adding(
-      door.dials[dial].start + door.turned(earlier, dial),
-      door.turn(last, dial),
-      door.dials[dial].size,
-    )
   }
 }
 
@@ -50,11 +45,6 @@ proof fn stop_is_a_sum(door: Door, presses: [Int], counts: [Integer], done: Int,
   if done > 0 {
     stop_is_a_sum(door, presses, counts, done - 1, dial)
     one_more_button(door, presses, done - 1, dial)
-    numbers.reduce_before_adding(
-      door.dials[dial].start + turned_by_first(door, presses, done - 1, dial),
-      counts[done - 1].value() * door.turn(done - 1, dial),
-      door.dials[dial].size,
-    )
   }
 }
 

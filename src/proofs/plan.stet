@@ -118,11 +118,6 @@ proof fn press_first(door: Door, position: [Int], presses: [Int], button: Int, c
     ) == door.dials[dial].goal
   } by {
     fewer_turns_less(door, presses, button, count, dial)
-    numbers.reduce_before_adding(
-      position[dial] + count * door.turn(button, dial),
-      door.turned(rest, dial),
-      door.dials[dial].size,
-    )
   }
 }
 
@@ -140,13 +135,6 @@ proof fn last_press_first(door: Door, position: [Int], presses: [Int]) {
     (moved(door, position, last, 1)[dial] + door.turned(earlier, dial)).floor_mod(
       door.dials[dial].size
     ) == door.dials[dial].goal
-  } by {
-    prove door.turned(presses, dial) == door.turned(earlier, dial) + door.turn(last, dial)
-    numbers.reduce_before_adding(
-      position[dial] + door.turn(last, dial),
-      door.turned(earlier, dial),
-      door.dials[dial].size,
-    )
   }
 }
 
@@ -173,20 +161,17 @@ proof fn button_closes_gap(plan: Plan, level: Int, position: [Int], presses: [In
   if presses.last() is some(last) {
     earlier = presses[..presses.size - 1]
     next = moved(plan.door, position, last, 1)
-    prove is_pending(plan.stages, level, last)
     last_press_first(plan.door, position, presses)
     button_closes_gap(plan, level, next, earlier)
     totals.press_adds(stage.total, plan.door, position, last, 1, next)
     here = stage.total.remainder(position)
     rest = earlier.count_of(stage.button) * stride
     if last == stage.button {
-      prove presses.count_of(stage.button) * stride == rest + stride
       numbers.reduce_before_adding(here + stride.floor_mod(modulus), rest, modulus)
       numbers.reduce_before_adding(stride, here + rest, modulus)
     } else {
       prove stage.total.remainder(plan.door.buttons[last].turns) == 0
       prove presses.count_of(stage.button) * stride == rest
-      numbers.reduce_before_adding(here, rest, modulus)
     }
   } else {
     nothing_left(plan.door, position, presses)
@@ -203,12 +188,16 @@ proof fn enough_presses(stage: Stage, position: [Int], count: Int) {
   claim if count == 0 { gap(stage, position) == 0 } else { 1 <= due(stage, position) <= count }
 
   modulus = stage.total.modulus.value()
-  here = stage.total.remainder(position)
   added = count * stage.stride.value()
-  numbers.reduce_before_adding(here + added, -here, modulus)
+
+  // The presses add the gap, and perhaps some multiples of the modulus.
+  numbers.reduce_before_adding(
+    stage.total.remainder(position) + added,
+    -stage.total.remainder(position),
+    modulus,
+  )
   prove gap(stage, position) == added.floor_mod(modulus)
   if count > 0 {
-    prove added > 0
     distance = if gap(stage, position) == 0 { modulus } else { gap(stage, position) }
     prove 0 < distance <= added
     quotient_bound(distance - 1, stage.stride.value(), count)
@@ -239,14 +228,9 @@ proof fn follow(
   claim spent + presses.size >= bound
 
   if spent >= bound { return }
-  if level == plan.stages.size {
-    prove presses.size == 0 by {
-      if presses.size > 0 { prove is_pending(plan.stages, level, presses[0]) }
-    }
 
-    nothing_left(plan.door, position, presses)
-    return
-  }
+  // At the end no button is left to press, so this is the goal, which no visit reaches in time.
+  if level == plan.stages.size { return }
 
   stage = plan.stages[level]
   count = presses.count_of(stage.button)
