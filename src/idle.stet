@@ -40,6 +40,8 @@ pub spec fn changes_nothing(door: Door, counts: [Integer]) -> Bool {
 
 // With the buttons' cycles, these add up to every combination that changes nothing.
 pub fn Idle.mixtures(self) -> List<Counts> {
+  claim every counts in result { @basis.has(counts) }
+
   var found = List<Counts>()
   for button, counts in @basis {
     if counts[button] != @cycles[button] { found.push(counts) }

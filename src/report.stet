@@ -22,7 +22,8 @@ pub fn solution(subject: Str, door: Door, found: Solution) -> Text {
   standing = if found.is_shortest() {
     "That's the shortest: every way with fewer presses has been ruled out."
   } else {
-    "There may be a shorter way, but it takes at least {presses(found.at_least)}. A larger --search looks further."
+    "There may be a shorter way, but it takes at least {presses(found.at_least)}. "
+      + "A larger --search looks further."
   }
 
   order = if found.counts.count(count => not count.is_zero()) > 1 { ", in any order" } else { "" }
@@ -104,9 +105,8 @@ pub fn rescue(door: Door, found: Rescue) -> Text {
   var text = "To rescue it, rewire {before.name}:\n"
   for index, dial in door.dials {
     if after.turns[index] == before.turns[index] { continue }
-    text.add(
-      "  turn {dial.name} by {signed(after.turns[index])} instead of {signed(before.turns[index])}\n"
-    )
+    change = "{signed(after.turns[index])} instead of {signed(before.turns[index])}"
+    text.add("  turn {dial.name} by {change}\n")
   }
 
   if found.rewiring.is_smallest { text.add("No smaller change to one wire would do. ") }
