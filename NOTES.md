@@ -16,3 +16,16 @@
 4. Every combination that's said to change nothing changes nothing, and none is left out.
 5. The share of positions that can be reached is exact.
 6. A suggested wiring change really makes the door open.
+
+## Other rules
+- A door needs a dial and a button. A dial may have one position, and a button may turn nothing.
+- Lines may come in any order. A name is one word with no `+`, `#` or control character. No two
+  dials share a name, and no two buttons do. A button names a dial at most once.
+- Of the totals that diagonalizing gives for an impossible door, the one with the fewest dials is
+  shown. Another total may have fewer still.
+- A change to one wire is looked for up to 1,000 steps either way. Ties go to the earliest dial,
+  then the earliest button, then forward.
+- Failing that, one of the first 32 buttons is rewired so that a single press of it finishes the
+  door. That always works, but isn't called the smallest change.
+- For an impossible door, the share and the combinations are those of the door before its rescue,
+  and the exit code is 1 even though the rescue opens it.

@@ -1,3 +1,94 @@
 # Linked Dial Puzzle Workshop
 
-`dials` solves puzzles in which each button turns several dials of different sizes.
+`dials` solves doors on which each button turns several dials of different sizes. It diagonalizes
+the door's whole-number equations, and reports:
+
+- a short solution, and whether it's the shortest
+- the share of positions that can be reached
+- the combinations of presses that change nothing
+- for an impossible door, a weighted total of the dials whose remainder no button can alter, and a
+  small wiring change that rescues it
+
+## Running it
+Build it with `stet build`, which writes tmp/main. Then describe a door:
+
+    cat > /tmp/observatory <<'END'
+    dial sun size 4 start 0 goal 1    # its positions are 0 to 3
+    dial moon size 6 start 0 goal 3
+    button red sun+1 moon+1           # sun-1 would turn it backward
+    button blue moon+2
+    END
+    tmp/main /tmp/observatory
+
+It prints:
+
+    The door has 2 dials and 2 buttons.
+
+    It opens in 2 presses, in any order:
+      red ×1, blue ×1
+    That's the shortest: every way with fewer presses has been ruled out.
+
+    1 position in 2 can be reached (12 of 24).
+
+    Each button changes nothing after a full cycle:
+      red ×12, blue ×3
+    Full cycles aside, 2 combinations change nothing. Repeat and add up these lines to get them all:
+      red ×4, blue ×1
+
+With no file it reads standard input. Moving the moon's goal to 2 makes the door impossible:
+
+    sed 's/goal 3/goal 2/' /tmp/observatory | tmp/main
+
+The report then includes:
+
+    It can't be opened. Divide this total of the dials' positions by 2:
+      sun + moon
+    No button can alter the remainder, and the goal needs a different one:
+                        total  remainder
+      at the start          0          0
+      at the goal           3          1
+      pressing red         +2          0
+      pressing blue        +2          0
+      sun going round      -4          0
+      moon going round     -6          0
+
+    To rescue it, rewire blue:
+      turn sun by +1 instead of 0
+    No smaller change to one wire would do. Its line becomes:
+      button blue sun+1 moon+2
+
+`--replay` shows where the dials point after each button's presses. `--search N` sets how many
+positions the search for a shortest solution may keep. By default that's a few seconds' worth, and
+about 500 MB. If it runs out, the report gives a short solution and a length that none is below.
+
+It exits with 0 if the door opens, 1 if it's impossible, 2 for wrong input and 3 if output was lost.
+
+Sizes and turns go up to 2^63 - 1, and counts have no limit. A door with 100 dials and 100 buttons
+takes a few seconds at most, unless its dials are huge, and one with 500 of each up to a minute.
+
+## What's proved and what's tested
+These are **checked on every run**, before anything is printed. Each check is **proved** to be
+enough for any door, against a definition that presses one button at a time. If one failed, the
+program would crash and not answer.
+
+- Replaying a solution, in any order, leaves every dial on its goal.
+- If a door is called impossible, no presses open it. Its total has the same remainder after any
+  presses as at the start, and a different one at the goal.
+- If a solution is called shortest, nothing opens the door in fewer presses. Otherwise nothing
+  opens it in fewer than the length that the report gives as a bound.
+- A rescued door opens, with the same dials, starts and goals, and only one button changed.
+- Each combination that's listed after the full cycles changes nothing.
+
+These are **only tested**, mostly against a model that tries every press on small doors:
+
+- The solver's answers pass those checks, and the search finishes on small doors.
+- The full cycles and the share of positions are right, and no combination that changes nothing is
+  left out or miscounted.
+- No smaller change to one wire would do, when the report says so.
+- A solution that isn't called shortest is still short. That's a best effort.
+- Reading the file, and putting the results into words.
+
+## The code
+src/door.stet says what presses do, and src/diagonal.stet solves the equations. src/verdict.stet
+puts each answer through its check, which is in door.stet, totals.stet or plan.stet. The lemmas are
+in src/proofs/.
