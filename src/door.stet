@@ -20,8 +20,17 @@ pub type Position = List<Int>
 // How many times each button is pressed.
 pub type Counts = List<Integer>
 
-pub fn Door.start(self) -> Position { @dials.map(dial => dial.start) }
-pub fn Door.goal(self) -> Position { @dials.map(dial => dial.goal) }
+pub fn Door.start(self) -> Position {
+  claim result.size == @dials.size and every at, dial in @dials { result[at] == dial.start }
+
+  @dials.map(dial => dial.start)
+}
+
+pub fn Door.goal(self) -> Position {
+  claim result.size == @dials.size and every at, dial in @dials { result[at] == dial.goal }
+
+  @dials.map(dial => dial.goal)
+}
 
 // For each button, the fewest presses of it alone that bring every dial back to where it was.
 pub fn Door.cycles(self) -> List<Integer> {
@@ -38,6 +47,10 @@ pub fn Door.cycles(self) -> List<Integer> {
 
 // The claims about a door are stated with the spec functions below. In them, `presses` is what a
 // player does: the indexes of the buttons, in the order that they're pressed.
+
+// Any presses at all. Claims say `every play: Play`, because `every presses: [Int]` would stop at
+// the 2^56 items that a list in memory can have, and a solution can be far longer than that.
+pub spec data Play { presses: List<Int> }
 
 pub spec fn Door.turn(self, button: Int, dial: Int) -> Int {
   is_wire = 0 <= button < @buttons.size and 0 <= dial < @dials.size
@@ -64,8 +77,8 @@ pub spec fn Door.has_buttons(self, presses: [Int]) -> Bool {
 }
 
 pub spec fn Door.needs_at_least(self, length: Int) -> Bool {
-  every presses: [Int] {
-    if @has_buttons(presses) and @is_opened_by(presses) { presses.size >= length }
+  every play: Play {
+    if @has_buttons(play.presses) and @is_opened_by(play.presses) { play.presses.size >= length }
   }
 }
 
@@ -106,12 +119,12 @@ pub fn Door.leads_to(self, counts: [Integer], end: [Int]) -> Bool {
     every count in counts { count.value() >= 0 }
   }
 
-  claim every presses: [Int] {
-    if result and follows(presses, counts) {
-      every dial in 0..@dials.size { @replay(presses, dial) == end[dial] }
+  claim every play: Play {
+    if result and follows(play.presses, counts) {
+      every dial in 0..@dials.size { @replay(play.presses, dial) == end[dial] }
     }
   } by {
-    replay_by_counts(self, presses, counts)
+    replay_by_counts(self, play.presses, counts)
   }
 
   if counts.size != @buttons.size or counts.any(count => count.negative) { return false }

@@ -1,7 +1,7 @@
 // The combinations of presses that change nothing.
 import big { Integer }
 import ./diagonal { Diagonal }
-import ./door { Counts, Door, follows }
+import ./door { Counts, Door, Play, follows }
 import ./echelon
 import ./numbers { quotient, whole }
 
@@ -31,9 +31,9 @@ pub fn Idle.of(door: Door, diagonal: Diagonal) -> Idle {
 }
 
 pub spec fn changes_nothing(door: Door, counts: [Integer]) -> Bool {
-  every presses: [Int] {
-    if follows(presses, counts) {
-      every dial in 0..door.dials.size { door.replay(presses, dial) == door.dials[dial].start }
+  every play: Play {
+    if follows(play.presses, counts) {
+      every dial in 0..door.dials.size { door.replay(play.presses, dial) == door.dials[dial].start }
     }
   }
 }

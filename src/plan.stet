@@ -6,7 +6,7 @@
 part proofs/plan
 
 import big { Integer }
-import ./door { Door, Position }
+import ./door { Door, Play, Position }
 import ./numbers { is_less, modulo, quotient, whole }
 import ./totals { Total }
 

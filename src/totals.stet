@@ -2,7 +2,7 @@
 part proofs/totals
 
 import big { Integer }
-import ./door { Door }
+import ./door { Door, Play }
 import ./numbers { modulo, whole }
 
 // Each dial's position times its weight, added up. Only its remainder by `modulus` matters.
@@ -59,15 +59,15 @@ pub fn Total.check_fits(self, door: Door) -> Bool {
 // Whether the remainder is the same after any presses as at the start, and is different at the
 // goal.
 pub spec fn Total.blocks(self, door: Door) -> Bool {
-  (every presses: [Int] {
-    @remainder(door.position_after(presses)) == @remainder(door.start())
+  (every play: Play {
+    @remainder(door.position_after(play.presses)) == @remainder(door.start())
   }) and @remainder(door.goal()) != @remainder(door.start())
 }
 
 pub fn Total.shows_impossible(self, door: Door) -> Bool {
   claim if result { @blocks(door) }
   claim if result {
-    every presses: [Int] { not door.is_opened_by(presses) }
+    every play: Play { not door.is_opened_by(play.presses) }
   }
 
   if not @check_fits(door) { return false }
@@ -77,14 +77,14 @@ pub fn Total.shows_impossible(self, door: Door) -> Bool {
 
   if @remainder_at(door.start()).compare(@remainder_at(door.goal())) == 0 { return false }
 
-  prove every presses: [Int] {
-    @remainder(door.position_after(presses)) == @remainder(door.start())
+  prove every play: Play {
+    @remainder(door.position_after(play.presses)) == @remainder(door.start())
   } by {
-    is_never_altered(self, door, presses)
+    is_never_altered(self, door, play.presses)
   }
 
-  prove every presses: [Int] {
-    if door.is_opened_by(presses) { door.position_after(presses) == door.goal() }
+  prove every play: Play {
+    if door.is_opened_by(play.presses) { door.position_after(play.presses) == door.goal() }
   }
 
   true

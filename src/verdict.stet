@@ -1,7 +1,7 @@
 // Decides whether a door opens. Nothing is returned from here until a proved check has accepted it.
 import big { Integer }
 import ./diagonal { Diagonal }
-import ./door { Counts, Door, follows }
+import ./door { Counts, Door, Play, follows }
 import ./explain
 import ./numbers
 import ./rewire { Rewiring }
@@ -24,8 +24,8 @@ pub fn Solution.is_shortest(self) -> Bool {
 pub spec fn Solution.opens(self, door: Door) -> Bool {
   @counts.size == door.buttons.size
     and (every count in @counts { count.value() >= 0 })
-    and every presses: [Int] {
-      if follows(presses, @counts) { door.is_opened_by(presses) }
+    and every play: Play {
+      if follows(play.presses, @counts) { door.is_opened_by(play.presses) }
     }
 }
 
@@ -44,7 +44,7 @@ pub fn decide(door: Door, diagonal: Diagonal, search_limit: Int) -> Verdict {
   // An impossible door comes with a total whose remainder no presses alter, and really can't open.
   claim if result is :impossible(total) { total.blocks(door) }
   claim if result is :impossible(_) {
-    every presses: [Int] { not door.is_opened_by(presses) }
+    every play: Play { not door.is_opened_by(play.presses) }
   }
 
   match diagonal.solve(door.start(), door.goal()) {

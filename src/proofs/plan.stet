@@ -259,17 +259,19 @@ proof fn nothing_is_shorter(plan: Plan, visits: [Map<Position, Visit>], bound: I
   require is_complete(plan, visits, bound), is_covered(visits[0], plan.door.start(), 0, bound)
   claim plan.door.needs_at_least(bound)
 
-  prove every presses: [Int] {
-    if plan.door.has_buttons(presses) and plan.door.is_opened_by(presses) { presses.size >= bound }
+  prove every play: Play {
+    if plan.door.has_buttons(play.presses) and plan.door.is_opened_by(play.presses) {
+      play.presses.size >= bound
+    }
   } by {
     prove every dial in 0..plan.door.dials.size {
-      (plan.door.dials[dial].start + plan.door.turned(presses, dial)).floor_mod(
+      (plan.door.dials[dial].start + plan.door.turned(play.presses, dial)).floor_mod(
         plan.door.dials[dial].size
       ) == plan.door.dials[dial].goal
     } by {
-      door.replay_is_a_sum(plan.door, presses, dial)
+      door.replay_is_a_sum(plan.door, play.presses, dial)
     }
 
-    follow(plan, visits, bound, 0, plan.door.start(), 0, presses)
+    follow(plan, visits, bound, 0, plan.door.start(), 0, play.presses)
   }
 }
