@@ -1,3 +1,4 @@
+import ./large_model { count_reachable, crowded_door, has_solution, huge_door }
 import ./model { can_open, distances, door_of, goal_of, ints, replay, small_door, start_of }
 
 test "solves just the doors that a player can open" (seed: u64) {
@@ -30,4 +31,16 @@ test "a solution can need more presses than 64 bits hold" {
   cycle = whole(sizes[0]).mul_int(sizes[1]).mul_int(sizes[2])
   expect Diagonal.of(door).solve(door.start(), door.goal()) == :solved([cycle.sub_int(1)])
   expect Diagonal.of(door).reachable() == cycle
+}
+
+test "the model for large doors agrees with a player on small ones" (seed: u64) {
+  door = small_door(seed)
+  expect count_reachable(door) == whole(distances(door).size)
+  expect has_solution(door) == can_open(door)
+}
+
+test "counts the positions of a door with many dials, or huge ones" (seed: u64) {
+  for door in [crowded_door(seed), huge_door(seed)] {
+    expect Diagonal.of(door).reachable() == count_reachable(door)
+  }
 }

@@ -1,3 +1,4 @@
+import ./large_model { count_reachable, count_sums, crowded_door, huge_door, position_after }
 import ./model { door_of, ints, press_once, replay, small_door, start_of }
 
 // Tries every way to press each button less than its cycle.
@@ -70,4 +71,17 @@ test "two buttons that undo each other make a mixture" {
   idle = Idle.of(door, Diagonal.of(door))
   expect idle.mixtures().map(counts => ints(counts)) == [[1, 1]]
   expect idle.count() == whole(9)
+}
+
+test "no combination is left out on a door with many dials, or huge ones" (seed: u64) {
+  for door in [crowded_door(seed), huge_door(seed)] {
+    idle = Idle.of(door, Diagonal.of(door))
+    expect idle.cycles == large_model.cycles_of(door)
+    expect idle.mixtures().all(counts => position_after(door, counts) == start_of(door))
+
+    // As many combinations lead to each position that can be reached as lead back to the start.
+    sums = count_sums(idle.mixtures(), idle.cycles)
+    expect sums.mul(count_reachable(door)) == large_model.product(idle.cycles)
+    expect idle.count() == sums.sub_int(1)
+  }
 }

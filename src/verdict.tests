@@ -1,3 +1,4 @@
+import ./large_model { crowded_door, has_solution, huge_door, position_after }
 import ./model { distances, door_of, goal_of, ints, replay, small_door, start_of }
 
 fn verdict_on(door: Door, limit: Int = 100_000) -> Verdict {
@@ -68,4 +69,24 @@ test "dials that share no button are searched one after another" {
 
   solution = solution_of(door_of(List.filled(20, (10, 7)), turns), limit: 1000)
   expect solution.is_shortest() and ints(solution.counts).sum() == 60
+}
+
+// An answer that failed one of the program's own checks would panic here.
+fn expect_solved_or_rescued(door: Door) {
+  match verdict_on(door, limit: 200) {
+    :opens(solution) => expect position_after(door, solution.counts) == goal_of(door)
+    :impossible(_) => {
+      expect not has_solution(door)
+      rescued = rescue(door, Diagonal.of(door), 200)
+      expect position_after(rescued.door, rescued.solution.counts) == goal_of(door)
+    }
+  }
+}
+
+test "a door with many dials is solved or rescued" (seed: u64) {
+  expect_solved_or_rescued(crowded_door(seed))
+}
+
+test "a door with huge dials and turns is solved or rescued" (seed: u64) {
+  expect_solved_or_rescued(huge_door(seed))
 }
