@@ -1,0 +1,143 @@
+// These tests read a drawn door's report back, and do what it says on the models.
+import ./door_file
+import ./large_model { count_reachable, count_sums, position_after, product, remainder }
+import ./model { distances, goal_of, ints, replay, start_of, wholes }
+import ./numbers { whole }
+import ./reading { Combinations, Obstacle, Opening, Rescue, Row, Share }
+
+test "a small door's report is true for a player who tries everything" (seed: u64, replays: Bool) {
+  door = model.small_door(seed)
+  for limit in [0, 3, 100_000] {
+    (opened, opening) = expect_true_report(door, limit, replays)
+    expect replay(opened, ints(opening.counts)) == goal_of(door)
+
+    fewest = whole(distances(opened)[goal_of(door)])
+    if opening.at_least is some(bound) {
+      expect bound.compare(fewest) <= 0 and limit < 100_000
+    } else {
+      expect opening.length == fewest
+    }
+  }
+}
+
+test "the report on a door with many dials is true" (seed: u64) {
+  _ = expect_true_report(large_model.crowded_door(seed), limit: 200, replays: true)
+}
+
+test "the report on a door with huge dials and turns is true" (seed: u64) {
+  _ = expect_true_report(large_model.huge_door(seed), limit: 200, replays: true)
+}
+
+// Returns the door that the report opens, which may be the rewired one, and how it opens it.
+fn expect_true_report(door: Door, limit: Int, replays: Bool) -> (Door, Opening) {
+  found = study(door_file.parse(lines_of(door).join("\n")), limit, replays)
+  printed = reading.read_report(door, found.text)
+  expect found.opens == (printed.answer is :opens(_))
+  expect_true_share(door, printed.share)
+  expect_true_combinations(door, printed.combinations)
+
+  (opened, opening) = match printed.answer {
+    :opens(opening) => (door, opening)
+    :impossible(obstacle, rescue, opening) => {
+      expect_true_obstacle(door, obstacle)
+      (rewired_by(door, rescue), opening)
+    }
+  }
+
+  expect_true_opening(opened, opening, replays)
+  (opened, opening)
+}
+
+// The file that a designer would write. The buttons come first, so each has its index as its line.
+fn lines_of(door: Door) -> List<Text> {
+  door.buttons.map(button => {
+    wires = List.filled_by(door.dials.size, at => {
+      "{door.dials[at].name}{if button.turns[at] < 0 { "" } else { "+" }}{button.turns[at]}"
+    })
+
+    "button {button.name} {wires.join(" ")}"
+  })
+    + door.dials.map(
+      dial => "dial {dial.name} size {dial.size} start {dial.start} goal {dial.goal}"
+    )
+}
+
+fn expect_true_opening(door: Door, opening: Opening, replays: Bool) {
+  expect position_after(door, opening.counts) == goal_of(door)
+
+  var length = whole(0), so_far = opening.counts.map(_ => whole(0))
+  var rows: List<Row> = [Row { label: "start", numbers: wholes(start_of(door)) }]
+  for index, count in opening.counts {
+    expect not count.negative
+    if count.is_zero() { continue }
+    length = length.add(count)
+    so_far[index] = count
+    label = "{door.buttons[index].name} ×{count.decimal().with_commas()}"
+    rows.push(Row { label, numbers: wholes(position_after(door, so_far)) })
+  }
+
+  rows.push(Row { label: "goal", numbers: wholes(goal_of(door)) })
+  expect opening.replay == if replays { rows } else { [] }
+  expect opening.length == length
+  if opening.at_least is some(bound) { expect bound.compare(length) < 0 }
+}
+
+// Works the table out again from the printed total, and looks at what it shows.
+fn expect_true_obstacle(door: Door, obstacle: Obstacle) {
+  var rows: List<Row> = [
+    row_of(obstacle, "at the start", start_of(door)),
+    row_of(obstacle, "at the goal", goal_of(door)),
+  ]
+  for button in door.buttons {
+    rows.push(row_of(obstacle, "pressing {button.name}", button.turns))
+  }
+
+  for index, dial in door.dials {
+    if obstacle.weights[index].is_zero() { continue }
+    lap = List.filled_by(door.dials.size, at => if at == index { -dial.size } else { 0 })
+    rows.push(row_of(obstacle, "{dial.name} going round", lap))
+  }
+
+  expect obstacle.rows == rows
+  expect rows[0].numbers[1] != rows[1].numbers[1]
+  expect rows[2..].all(row => row.numbers[1].is_zero())
+}
+
+fn row_of(obstacle: Obstacle, label: Str, values: [Int]) -> Row {
+  var total = whole(0)
+  for at, value in values { total = total.add(obstacle.weights[at].mul_int(value)) }
+  Row { label, numbers: [total, remainder(total, obstacle.modulus)] }
+}
+
+fn expect_true_share(door: Door, share: Share) {
+  expect share.positions == product(large_model.sizes_of(door))
+  expect share.reachable == count_reachable(door)
+  expect share.one_in.mul(share.reachable) == share.positions
+}
+
+fn expect_true_combinations(door: Door, printed: Combinations) {
+  expect printed.cycles == large_model.cycles_of(door)
+  expect printed.lines.all(counts => position_after(door, counts) == start_of(door))
+  expect printed.lines.all(counts => not counts.any(count => count.negative))
+
+  with_empty = printed.count.add_int(1)
+  expect count_sums(printed.lines, printed.cycles) == with_empty
+  expect with_empty.mul(count_reachable(door)) == product(printed.cycles)
+}
+
+// Pastes the new line over the button's own in the file. The listed changes have to do the same.
+fn rewired_by(door: Door, rescue: Rescue) -> Door {
+  button = door.buttons.find_where(each => each.name == rescue.button) else panic("no such button")
+  var lines = lines_of(door), buttons = door.buttons
+  lines[button] = rescue.line
+  for change in rescue.changes {
+    dial = door.dials.find_where(each => each.name == change.dial) else panic("no such dial")
+    expect change.old_turn == buttons[button].turns[dial] and change.new_turn != change.old_turn
+    buttons[button].turns[dial] = change.new_turn
+  }
+
+  rewired = door_file.parse(lines.join("\n"))
+  expect rewired == Door { ..door, buttons }
+  if rescue.is_smallest { expect rescue.changes.size == 1 }
+  rewired
+}
