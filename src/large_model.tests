@@ -34,6 +34,13 @@ pub fn huge_door(seed: u64) -> Door {
   door_with(edit rng, sizes, 1 + rng.below(4))
 }
 
+// Up to 4 dials of one size, and fewer buttons. A rescue often takes several steps, and often ties.
+pub fn tight_door(seed: u64) -> Door {
+  var rng = random.new(seed)
+  sizes = List.filled(2 + rng.below(3), pick(edit rng, [15, 16, 25, 27, 30, 31]))
+  door_with(edit rng, sizes, 1 + rng.below(sizes.size - 1))
+}
+
 fn pick(edit rng: Rng, choices: [Int]) -> Int { choices[rng.below(choices.size)] }
 
 // The goal is anywhere, or a few presses away, or else near there, which a small change can rescue.

@@ -1,16 +1,21 @@
+import ./large_model { has_solution, tight_door }
 import ./model { can_open, door_of, small_door }
 
 fn proposal(door: Door) -> Rewiring { propose(door, Diagonal.of(door)) }
 
-// Tries every change to every wire.
-fn fewest_steps_on_one_wire(door: Door) -> Int? {
+// Tries every change to every wire, in the order in which NOTES.md breaks ties.
+fn first_change_to_one_wire(door: Door, opens: fn(Door) -> Bool) -> Rewiring? {
   for distance in 1..=(door.dials.map(dial => dial.size).max() else 0) {
-    for button in 0..door.buttons.size {
-      for dial in 0..door.dials.size {
+    for dial in 0..door.dials.size {
+      for button in 0..door.buttons.size {
         for step in [distance, -distance] {
-          var buttons = door.buttons
+          var buttons = door.buttons, steps = List.filled(door.dials.size, 0)
+          buttons[button].turns[dial] %= door.dials[dial].size
           buttons[button].turns[dial] += step
-          if can_open(Door { dials: door.dials, buttons }) { return distance }
+          steps[dial] = step
+          if opens(Door { dials: door.dials, buttons }) {
+            return Rewiring { button, steps, is_smallest: true }
+          }
         }
       }
     }
@@ -19,19 +24,67 @@ fn fewest_steps_on_one_wire(door: Door) -> Int? {
   none
 }
 
-test "a rewired door opens, and one wire is changed as little as it can be" (seed: u64) {
-  door = small_door(seed)
-  if can_open(door) { return }
+fn expect_first_change(door: Door, opens: fn(Door) -> Bool) {
+  if opens(door) { return }
 
   rewiring = proposal(door)
-  expect can_open(rewiring.applied_to(door))
-
-  changes = rewiring.steps.filter(step => step != 0).map(step => step.abs())
-  if fewest_steps_on_one_wire(door) is some(fewest) {
-    expect rewiring.is_smallest and changes == [fewest]
+  expect opens(rewiring.applied_to(door))
+  if first_change_to_one_wire(door, opens) is some(first) {
+    expect rewiring == first
   } else {
-    expect not rewiring.is_smallest and changes.size > 1
+    expect not rewiring.is_smallest and rewiring.steps.count(step => step != 0) > 1
   }
+}
+
+test "a rewired door opens, and one wire is changed as little as it can be" (seed: u64) {
+  expect_first_change(small_door(seed), can_open)
+}
+
+test "the first of the smallest changes is chosen on larger dials too" (seed: u64) {
+  expect_first_change(tight_door(seed), has_solution)
+}
+
+test "ties go to the earliest dial, then the earliest button, then forward" {
+  // A step on any wire would do, but for the first button's wire to the first dial.
+  door = door_of([(3, 1), (3, 0)], [[1, 1], [0, 0]])
+  expect proposal(door) == Rewiring { button: 1, steps: [1, 0], is_smallest: true }
+
+  // Any button would do, either way round.
+  expect proposal(door_of([(5, 0), (5, 1)], [[0, 0], [0, 0]]))
+    == Rewiring { button: 0, steps: [0, 1], is_smallest: true }
+}
+
+test "one wire is changed by up to 1,000 steps, either way" {
+  // The first two dials only allow one press, so the third needs a change of just `step`.
+  size = 1_000_003
+  step = each(999, 1000, 1001, -999, -1000, -1001)
+  door = door_of([(size, 1), (size, 1), (size, 5000 + step)], [[1, 1, 5000]])
+  expect proposal(door)
+    == Rewiring { button: 0, steps: [0, 0, step], is_smallest: step.abs() <= 1000 }
+}
+
+test "half a turn of a dial is tried too" {
+  door = door_of([(8, 1), (8, 1), (8, 5)], [[1, 1, 1]])
+  expect proposal(door) == Rewiring { button: 0, steps: [0, 0, 4], is_smallest: true }
+}
+
+test "one wire is looked for on every button" {
+  // Each button has a dial of its own, and the last, which has to be pressed, has a second one.
+  turns = List.filled_by(40, button => List.filled_by(41, dial => Int(min(dial, 39) == button)))
+  rewiring = proposal(door_of(List.filled(39, (9, 0)) + [(9, 1), (9, 2)], turns))
+  expect rewiring.button == 39 and rewiring.is_smallest
+}
+
+test "several wires are only changed on one of the first 32 buttons" {
+  // The last button is two wires from the goal. The others turn nothing, and need three.
+  dials = List.filled(5, (7, 1))
+  var turns = List.filled(31, List.filled(5, 0)) + [[2, 2, 1, 1, 1]]
+  expect proposal(door_of(dials, turns))
+    == Rewiring { button: 31, steps: [-1, -1, 0, 0, 0], is_smallest: false }
+
+  turns.insert(0, List.filled(5, 0))
+  expect proposal(door_of(dials, turns))
+    == Rewiring { button: 0, steps: [0, 0, -3, -3, -3], is_smallest: false }
 }
 
 test "two separate obstacles take two wires" {
