@@ -114,13 +114,6 @@ pub fn Diagonal.solve(self, start: [Int], goal: [Int]) -> Outcome {
 // How often a combination has to be repeated to bring its total back to where it was.
 fn Diagonal.period(self, at: Size) -> Integer { quotient(@modulus, gcd(@entry(at), @modulus)) }
 
-// How many positions can be reached from any one.
-pub fn Diagonal.reachable(self) -> Integer {
-  var count = whole(1)
-  for at in 0..@entries.size { count = count.mul(@period(at)) }
-  count
-}
-
 // With the buttons' cycles, these add up to all the combinations that change nothing.
 pub fn Diagonal.idle_combinations(self) -> List<Counts> {
   List.filled_by(@combinations.size, at => {

@@ -1,3 +1,4 @@
+import ./idle { Idle }
 import ./large_model { count_reachable, crowded_door, has_solution, huge_door }
 import ./model { can_open, distances, door_of, goal_of, ints, replay, small_door, start_of }
 
@@ -14,7 +15,7 @@ test "solves just the doors that a player can open" (seed: u64) {
 
 test "counts the positions that a player can reach" (seed: u64) {
   door = small_door(seed)
-  expect Diagonal.of(door).reachable() == whole(distances(door).size)
+  expect Idle.of(door, Diagonal.of(door)).reachable() == whole(distances(door).size)
 }
 
 test "an idle combination changes nothing" (seed: u64) {
@@ -30,7 +31,7 @@ test "a solution can need more presses than 64 bits hold" {
   door = door_of(sizes.map(size => (size, size - 1)), [[1, 1, 1]])
   cycle = whole(sizes[0]).mul_int(sizes[1]).mul_int(sizes[2])
   expect Diagonal.of(door).solve(door.start(), door.goal()) == :solved([cycle.sub_int(1)])
-  expect Diagonal.of(door).reachable() == cycle
+  expect Idle.of(door, Diagonal.of(door)).reachable() == cycle
 }
 
 test "the model for large doors agrees with a player on small ones" (seed: u64) {
@@ -41,6 +42,6 @@ test "the model for large doors agrees with a player on small ones" (seed: u64) 
 
 test "counts the positions of a door with many dials, or huge ones" (seed: u64) {
   for door in [crowded_door(seed), huge_door(seed)] {
-    expect Diagonal.of(door).reachable() == count_reachable(door)
+    expect Idle.of(door, Diagonal.of(door)).reachable() == count_reachable(door)
   }
 }

@@ -1,5 +1,5 @@
 // A door, and what pressing its buttons does.
-part proofs/door
+part proofs/door, proofs/tally
 
 import big { Integer }
 import ./numbers { lcm, modulo, whole }
@@ -66,6 +66,18 @@ pub spec fn Door.replay(self, presses: [Int], dial: Int) -> Int {
 
 pub spec fn Door.position_after(self, presses: [Int]) -> [Int] {
   range_list(0, @dials.size).map(dial => @replay(presses, dial))
+}
+
+pub spec fn Door.can_reach(self, position: [Int]) -> Bool {
+  any play: Play { @position_after(play.presses) == position }
+}
+
+// How often each button is pressed.
+pub spec fn Door.tally(self, presses: [Int]) -> [Int] {
+  claim result.size == @buttons.size
+  claim every button in 0..@buttons.size { result[button] == presses.count_of(button) }
+
+  range_list(0, @buttons.size).map(button => presses.count_of(button))
 }
 
 pub spec fn Door.is_opened_by(self, presses: [Int]) -> Bool {
@@ -135,7 +147,7 @@ pub fn Door.leads_to(self, counts: [Integer], end: [Int]) -> Bool {
       position[dial] == stop_after(self, counts, button, dial)
     }
 
-    position = @press(position, button, count)
+    if not count.is_zero() { position = @press(position, button, count) }
   }
 
   position == end

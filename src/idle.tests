@@ -1,5 +1,5 @@
 import ./large_model { count_reachable, count_sums, crowded_door, huge_door, position_after }
-import ./model { door_of, ints, press_once, replay, small_door, start_of }
+import ./model { door_of, ints, press_once, replay, small_door, start_of, wholes }
 
 // Tries every way to press each button less than its cycle.
 fn every_idle_combination(door: Door, cycles: [Int]) -> Set<List<Int>> {
@@ -84,4 +84,24 @@ test "no combination is left out on a door with many dials, or huge ones" (seed:
     expect sums.mul(count_reachable(door)) == large_model.product(idle.cycles)
     expect idle.count() == sums.sub_int(1)
   }
+}
+
+// The door is a dial of 12, with buttons that turn it by 1 and by 3. Each total is the dial's
+// position, by one of the moduli.
+fn is_accepted(cycles: [Int], basis: [List<Int>], moduli: [Int] = [3, 12]) -> Bool {
+  totals = moduli.map(modulus => Total { weights: wholes([1]), modulus: whole(modulus) })
+  door = door_of([(12, 0)], [[1], [3]])
+  Idle.checked(door, wholes(cycles), basis.map(counts => wholes(counts)), totals) is not none
+}
+
+test "combinations that are wrong, or that leave some out, are refused" {
+  expect is_accepted([12, 4], [[3, 3], [0, 4]])
+  expect not is_accepted([12, 4], [[3, 2], [0, 4]])  // The first moves the dial.
+  expect not is_accepted([12, 4], [[6, 2], [0, 4]])  // These don't add up to [3, 3].
+  expect not is_accepted([12, 4], [[6, 2], [0, 4]], [6, 12])  // The second button alters 6.
+  expect not is_accepted([12, 8], [[3, 3], [0, 8]], [3, 24])  // Going round alters 24.
+  expect not is_accepted([12, 4], [[3, 3], [12, 4]])  // The second presses an earlier button.
+  expect not is_accepted([12, 4], [[0, 4], [0, 4]])
+  expect not is_accepted([12, 4], [[3, 3]])
+  expect not is_accepted([6, 4], [[3, 3], [0, 4]])  // 6 presses aren't a cycle.
 }

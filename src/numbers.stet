@@ -70,3 +70,15 @@ pub proof fn reduce_before_adding(a: Int, b: Int, modulus: Int) {
   require modulus > 0
   claim (a.floor_mod(modulus) + b).floor_mod(modulus) == (a + b).floor_mod(modulus)
 }
+
+pub proof fn remainder_is_kept(n: Int, added: Int, modulus: Int) {
+  require modulus > 0
+  claim ((n + added).floor_mod(modulus) == n.floor_mod(modulus)) == (added.floor_mod(modulus) == 0)
+}
+
+pub proof fn multiples_add_up(a: Int, times: Int, b: Int, modulus: Int) {
+  require modulus > 0, a.floor_mod(modulus) == 0, b.floor_mod(modulus) == 0
+  claim (a + times * b).floor_mod(modulus) == 0
+
+  multiple_is_ignored(a, times * b.floor_div(modulus), modulus)
+}

@@ -8,8 +8,18 @@ import ./totals { Total }
 pub fn plan_for(door: Door) -> Plan {
   claim identical(result.door, door)
 
+  Plan.checked(door, stages_for(door, button_order(door))) else panic("the plan isn't sound")
+}
+
+// For each button in the door's own order, the strictest total that no later button alters.
+pub fn totals_in_order(door: Door) -> List<Total> {
+  stages_for(door, List.filled_by(door.buttons.size, button => Size(button)))
+    .map(stage => stage.total)
+}
+
+fn stages_for(door: Door, order: [Size]) -> List<Stage> {
   // With the last button's column first, each pivot is a total that no later button alters.
-  last_first = button_order(door).reversed()
+  last_first = order.reversed()
   width = last_first.size
   Equations { rows, modulus } =
     Equations.of(Door { ..door, buttons: last_first.map(button => door.buttons[button]) })
@@ -25,7 +35,7 @@ pub fn plan_for(door: Door) -> Plan {
     }
   })
 
-  Plan.checked(door, stages.reversed()) else panic("the plan isn't sound")
+  stages.reversed()
 }
 
 // A search has fewer positions to tell apart when few dials are half set. So this keeps taking the

@@ -3,7 +3,7 @@
 import big { Integer }
 import ./diagonal { Diagonal }
 import ./door { Counts, Door }
-import ./idle { Idle }
+import ./idle { proposed_basis }
 import ./lattice { Lattice }
 import ./numbers { is_less, quotient, sum, whole }
 import ./vectors { Vector }
@@ -15,8 +15,8 @@ const most_descents = 100
 // `at_least` is a length that no solution is below.
 pub fn shorten(door: Door, diagonal: Diagonal, counts: [Integer], at_least: Integer) -> Counts {
   if sum(counts) == at_least { return copy counts }
-  idle = Idle.of(door, diagonal)
-  descend(balance_busiest(door, counts), idle.basis, idle.cycles)
+  cycles = door.cycles()
+  descend(balance_busiest(door, counts), proposed_basis(diagonal, cycles), cycles)
 }
 
 // Shares the work of the most pressed buttons among them.
@@ -26,7 +26,7 @@ fn balance_busiest(door: Door, counts: [Integer]) -> Counts {
   busiest = ranked.first_items(most_buttons_balanced)
 
   part = Door { ..door, buttons: busiest.map(button => door.buttons[button]) }
-  balanced = balance(busiest.map(button => counts[button]), Idle.of(part, Diagonal.of(part)))
+  balanced = balance(busiest.map(button => counts[button]), part)
 
   var all = copy counts
   for at, button in busiest { all[button] = balanced[at] }
@@ -35,12 +35,13 @@ fn balance_busiest(door: Door, counts: [Integer]) -> Counts {
 
 // Looks for the solution that's nearest to pressing every button `aim` times, for larger and larger
 // aims. With too small an aim some counts come out negative, and each then costs a full cycle.
-fn balance(counts: [Integer], idle: Idle) -> Counts {
-  lattice = Lattice.reduced(idle.basis.reversed())
+fn balance(counts: [Integer], door: Door) -> Counts {
+  cycles = door.cycles()
+  lattice = Lattice.reduced(proposed_basis(Diagonal.of(door), cycles).reversed())
   var best = copy counts, aim = whole(0)
   while is_less(aim.mul_int(counts.size), sum(best).mul_int(2)) {
     nearest = lattice.shrink(best.map(count => count.sub(aim))).map(miss => miss.add(aim))
-    candidate = descend(vectors.reduced(nearest, idle.cycles), lattice.basis, idle.cycles)
+    candidate = descend(vectors.reduced(nearest, cycles), lattice.basis, cycles)
     if is_less(sum(candidate), sum(best)) { best = candidate }
     aim = aim.add(quotient(aim, whole(8))).add_int(1)
   }

@@ -22,8 +22,9 @@ pub fn study(door: Door, search_limit: Int?, replays: Bool) -> Study {
     :impossible(total) => paragraphs.push(report.obstacle(door, total))
   }
 
-  paragraphs.push(report.share(door, diagonal.reachable()))
-  paragraphs.push(report.idle_combinations(door, Idle.of(door, diagonal)))
+  idle = Idle.of(door, diagonal)
+  paragraphs.push(report.share(door, idle.reachable()))
+  paragraphs.push(report.idle_combinations(door, idle))
   if outcome is :impossible(_) {
     rescue = verdict.rescue(door, diagonal, limit)
     paragraphs.push(report.rescue(door, rescue))
