@@ -2,7 +2,7 @@
 //
 // A button's period is the fewest presses of it that later buttons can undo. So each position that
 // can be reached has just one way to it that presses every button less than its period.
-part proofs/idle
+part proofs/idle, proofs/mixtures
 
 import big { Integer }
 import ./counting { Numbers, are_exactly, is_below, multiplied, values }
@@ -127,21 +127,91 @@ pub fn Idle.reachable(self) -> Integer {
   counting.product(periods)
 }
 
+// Whether the presses are what you get by repeating and adding up the lines, and then dropping or
+// adding full cycles.
+pub spec fn Idle.is_sum_of(self, lines: [Counts], presses: [Int]) -> Bool {
+  any repeats: Numbers {
+    repeats.items.size == lines.size
+      and (every times in repeats.items { times >= 0 })
+      and every button in 0..@cycles.size {
+        presses.count_of(button).floor_mod(@cycle(button))
+          == added_up(lines, repeats.items, button).floor_mod(@cycle(button))
+      }
+  }
+}
+
+spec fn Idle.cycle(self, button: Int) -> Int {
+  claim result > 0
+
+  if 0 <= button < @cycles.size { max(@cycles[button].value(), 1) } else { 1 }
+}
+
+// How often a button is pressed when each line is repeated its number of times.
+spec fn added_up(lines: [Counts], repeats: [Int], button: Int) -> Int {
+  last = repeats.last() else return 0
+  earlier = repeats[..repeats.size - 1]
+  added_up(lines, earlier, button) + last * count_in(lines, earlier.size, button)
+}
+
+spec fn count_in(lines: [Counts], line: Int, button: Int) -> Int {
+  is_there = 0 <= line < lines.size and 0 <= button < lines[line].size
+  if is_there { lines[line][button].value() } else { 0 }
+}
+
 // With the buttons' cycles, these add up to every combination that changes nothing.
 pub fn Idle.mixtures(self) -> List<Counts> {
   claim every counts in result { @basis.has(counts) }
+  claim every play: Play {
+    if @door.position_after(play.presses) == @door.start() { @is_sum_of(result, play.presses) }
+  } by {
+    none_is_left_out(self, play.presses)
+  }
 
   var found = List<Counts>()
   for button, counts in @basis {
-    if counts[button] != @cycles[button] { found.push(counts) }
+    invariant found == @mixtures_before(button)
+
+    if counts[button].compare(@cycles[button]) != 0 { found.push(counts) }
   }
 
   found
 }
 
+// Whether a player can press the buttons this often, each less than its cycle, and change nothing.
+spec fn Idle.is_counted(self, counts: [Int]) -> Bool {
+  is_below(counts, values(@cycles)) and any play: Play {
+    @door.tally(play.presses) == counts and @door.position_after(play.presses) == @door.start()
+  }
+}
+
+pub spec fn Idle.has_exactly(self, count: Int) -> Bool {
+  are_exactly(count, counts => @is_counted(counts))
+}
+
 // How many combinations change nothing, not counting the empty one or any that has a full cycle.
 pub fn Idle.count(self) -> Integer {
-  var count = whole(1)
-  for button, cycle in @cycles { count = count.mul(quotient(cycle, @basis[button][button])) }
-  count.sub_int(1)
+  claim @has_exactly(result.value() + 1)
+
+  factors = List.filled_by(@cycles.size, at => quotient(@cycles[at], @basis[at][at]))
+  prove every at in 0..@cycles.size { factors[at].value() == @periods_per_cycle()[at] } by {
+    line_is_sound(self, at)
+  }
+
+  prove values(factors) == @periods_per_cycle()
+  proof count_combinations(self)
+  counting.product(factors).sub_int(1)
+}
+
+// A full cycle of one button changes nothing.
+pub proof fn cycle_changes_nothing(idle: Idle, button: Int, presses: [Int]) {
+  require 0 <= button < idle.cycles.size, presses.size == idle.cycles[button].value()
+  require every pressed in presses { pressed == button }
+  claim idle.door.position_after(presses) == idle.door.start()
+
+  line_is_sound(idle, button)
+  prove every at, dial in idle.door.dials { idle.door.replay(presses, at) == dial.start } by {
+    door.replay_is_a_sum(idle.door, presses, at)
+    prove idle.door.turned(presses, at) == presses.size * idle.door.turn(button, at)
+    numbers.remainder_is_kept(dial.start, idle.door.turned(presses, at), dial.size)
+  }
 }

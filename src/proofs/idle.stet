@@ -141,24 +141,6 @@ spec fn Idle.periods(self) -> [Int] {
   range_list(0, @basis.size).map(button => count_in(@basis, button, button))
 }
 
-spec fn Idle.cycle(self, button: Int) -> Int {
-  claim result > 0
-
-  if 0 <= button < @cycles.size { max(@cycles[button].value(), 1) } else { 1 }
-}
-
-spec fn count_in(lines: [Counts], line: Int, button: Int) -> Int {
-  is_there = 0 <= line < lines.size and 0 <= button < lines[line].size
-  if is_there { lines[line][button].value() } else { 0 }
-}
-
-// How often a button is pressed when each line is repeated its number of times.
-spec fn added_up(lines: [Counts], repeats: [Int], button: Int) -> Int {
-  last = repeats.last() else return 0
-  earlier = repeats[..repeats.size - 1]
-  added_up(lines, earlier, button) + last * count_in(lines, earlier.size, button)
-}
-
 spec fn Idle.sum(self, repeats: [Int]) -> [Int] {
   claim result.size == @basis.size
   claim every button in 0..@basis.size { result[button] == added_up(@basis, repeats, button) }
