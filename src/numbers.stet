@@ -34,7 +34,11 @@ pub fn sum(terms: [Integer]) -> Integer {
 
 pub fn is_less(a: Integer, b: Integer) -> Bool { a.compare(b) < 0 }
 
-pub fn divides(divisor: Integer, n: Integer) -> Bool { modulo(n, divisor).is_zero() }
+pub fn divides(divisor: Integer, n: Integer) -> Bool {
+  claim divisor.value() > 0 and result == (n.value().floor_mod(divisor.value()) == 0)
+
+  modulo(n, divisor).is_zero()
+}
 
 pub fn gcd(a: Integer, b: Integer) -> Integer { a.magnitude.gcd(b.magnitude).to_integer() }
 
@@ -81,4 +85,16 @@ pub proof fn multiples_add_up(a: Int, times: Int, b: Int, modulus: Int) {
   claim (a + times * b).floor_mod(modulus) == 0
 
   multiple_is_ignored(a, times * b.floor_div(modulus), modulus)
+}
+
+// Taking a remainder by a multiple of the divisor first makes no difference.
+pub proof fn divisor_carries_over(n: Int, multiple: Int, divisor: Int) {
+  require multiple > 0, divisor > 0, multiple.floor_mod(divisor) == 0
+  claim n.floor_mod(multiple).floor_mod(divisor) == n.floor_mod(divisor)
+
+  multiple_is_ignored(
+    n.floor_mod(multiple),
+    n.floor_div(multiple) * multiple.floor_div(divisor),
+    divisor,
+  )
 }

@@ -1,14 +1,9 @@
 // Proposes a small change to the wiring of an impossible door.
-import big { Integer }
 import ./diagonal { Diagonal }
-import ./door { Button, Counts, Dial, Door }
+import ./door { Button, Door }
 import ./echelon
-import ./idle { Idle }
-import ./numbers { centered, divides, gcd, whole }
-import ./totals { Total }
-
-// A change to one wire that's larger than this isn't small, so it isn't looked for.
-const most_steps = 1000
+import ./numbers { centered, whole }
+import ./one_wire { Change }
 
 // When several wires have to change, each button that's tried costs an elimination.
 const most_buttons_tried = 32
@@ -17,16 +12,35 @@ const most_buttons_tried = 32
 // and no change of fewer steps to one wire would do.
 pub data Rewiring { button: Size, steps: List<Int>, is_smallest: Bool }
 
+// Whether this rewiring is just that change.
+spec fn Rewiring.is_just(self, change: Change) -> Bool {
+  @button == change.button and every dial, step in @steps {
+    step == if dial == change.dial { change.step } else { 0 }
+  }
+}
+
 // The door has to be impossible, and to have a button.
 pub fn propose(door: Door, diagonal: Diagonal) -> Rewiring {
+  claim if result.is_smallest {
+    any change: Change { result.is_just(change) and change.is_first(door) }
+  }
+
+  claim if not result.is_smallest { one_wire.is_not_enough(door) }
+
   :blocked(obstacles) = diagonal.solve(door.start(), door.goal()) else panic("the door opens")
-  one_wire(door, obstacles) else several_wires(door)
+  change = one_wire.first_change(door, obstacles) else return several_wires(door)
+  steps = List.filled_by(door.dials.size, at => if at == change.dial { change.step } else { 0 })
+  Rewiring { button: change.button, steps, is_smallest: true }
 }
 
 pub fn Rewiring.applied_to(self, door: Door) -> Door {
   claim result.dials == door.dials and result.buttons.size == door.buttons.size
   claim every other in 0..door.buttons.size {
     other == @button or result.buttons[other] == door.buttons[other]
+  }
+
+  claim every change: Change {
+    if @is_just(change) { change.makes(door, result) }
   }
 
   button = door.buttons[@button]
@@ -40,73 +54,9 @@ pub fn Rewiring.applied_to(self, door: Door) -> Door {
   Door { dials: door.dials, buttons }
 }
 
-fn one_wire(door: Door, obstacles: [Total]) -> Rewiring? {
-  var best: Rewiring? = none, limit = most_steps
-  for dial in 0..door.dials.size {
-    if limit == 0 { break }
-
-    // A total that leaves this dial out would still be in the way.
-    if obstacles.any(total => divides(total.modulus, total.weights[dial])) { continue }
-    ways = Ways.ignoring(door, dial) else continue
-    for button in 0..door.buttons.size {
-      step = ways.smallest_step(button, limit) else continue
-      steps = List.filled_by(door.dials.size, at => if at == dial { step } else { 0 })
-      best = Rewiring { button, steps, is_smallest: true }
-      limit = step.abs() - 1
-    }
-  }
-
-  best
-}
-
-// Some presses, and how far they turn the dial whose wire is to change.
-type Effect { counts: Counts, turned: Integer }
-
-// All the ways to put every dial but one on its goal: `first`, plus any sum of `idle`.
-type Ways { dial: Dial, first: Effect, idle: List<Effect> }
-
-fn Ways.ignoring(door: Door, dial: Size) -> Ways? {
-  // A dial with one position is always on its goal.
-  var dials = door.dials
-  dials[dial] = Dial { name: dials[dial].name, size: 1, start: 0, goal: 0 }
-  rest = Door { dials, buttons: door.buttons }
-
-  diagonal = Diagonal.of(rest)
-  :solved(first) = diagonal.solve(rest.start(), rest.goal()) else return none
-  Ways {
-    dial: door.dials[dial],
-    first: Effect.of(door, first, dial),
-    idle: Idle.of(rest, diagonal).basis.map(counts => Effect.of(door, counts, dial)),
-  }
-}
-
-fn Effect.of(door: Door, counts: [Integer], dial: Size) -> Effect {
-  turns =
-    List.filled_by(counts.size, button => counts[button].mul_int(door.buttons[button].turns[dial]))
-  Effect { counts, turned: numbers.sum(turns) }
-}
-
-// The smallest change to how far this button turns the dial that lets one of the ways put that on
-// its goal too. A change by `step` turns it `step` further for each press of the button.
-fn Ways.smallest_step(self, button: Size, limit: Int) -> Int? {
-  size = whole(@dial.size)
-  miss = whole(@dial.goal - @dial.start).sub(@first.turned)
-
-  // Only these two numbers matter of an idle combination, so two sums stand for them all.
-  pairs: List<List<Integer>> = @idle.map(effect => [effect.turned, effect.counts[button]])
-  sums = echelon.pivots(pairs, [size, size], 2)
-  for distance in 1..=min(limit, @dial.size / 2) {
-    for step in [distance, -distance] {
-      var stride = copy size
-      for pair in sums { stride = gcd(stride, pair[0].add(pair[1].mul_int(step))) }
-      if divides(stride, miss.sub(@first.counts[button].mul_int(step))) { return step }
-    }
-  }
-
-  none
-}
-
 fn several_wires(door: Door) -> Rewiring {
+  claim not result.is_smallest
+
   choices =
     List.filled_by(min(door.buttons.size, most_buttons_tried), button => finish_with(door, button))
   choices.min_by(
@@ -120,6 +70,8 @@ fn several_wires(door: Door) -> Rewiring {
 // Rewires a button so that one press of it does whatever the other buttons can't. That always
 // works.
 fn finish_with(door: Door, button: Size) -> Rewiring {
+  claim not result.is_smallest
+
   sizes = door.dials.map(dial => whole(dial.size))
   var others = door.buttons.map(each => each.turns.map(turn => whole(turn)))
   own = others.remove(button)

@@ -65,7 +65,7 @@ pub spec fn Total.blocks(self, door: Door) -> Bool {
 }
 
 pub fn Total.shows_impossible(self, door: Door) -> Bool {
-  claim if result { @blocks(door) }
+  claim if result { @fits(door) and @blocks(door) }
   claim if result {
     every play: Play { not door.is_opened_by(play.presses) }
   }

@@ -4,6 +4,7 @@ import ./diagonal { Diagonal }
 import ./door { Counts, Door, Play, follows }
 import ./explain
 import ./numbers
+import ./one_wire { Change }
 import ./rewire { Rewiring }
 import ./search
 import ./shorten
@@ -65,6 +66,12 @@ pub fn decide(door: Door, diagonal: Diagonal, search_limit: Int) -> Verdict {
 // `door` is the door after the rewiring, and `solution` opens it.
 pub data Rescue { rewiring: Rewiring, door: Door, solution: Solution }
 
+// Whether one wire has been changed, and no smaller change to any wire would do. Nor would one of
+// the same size that comes first in a tie.
+pub spec fn Rescue.is_smallest_for(self, door: Door) -> Bool {
+  any change: Change { change.makes(door, @door) and change.is_first(door) }
+}
+
 // The door has to be impossible, and to have a button.
 pub fn rescue(door: Door, diagonal: Diagonal, search_limit: Int) -> Rescue {
   claim result.solution.opens(result.door) and result.solution.is_bounded(result.door)
@@ -73,6 +80,12 @@ pub fn rescue(door: Door, diagonal: Diagonal, search_limit: Int) -> Rescue {
   claim result.door.dials == door.dials and result.door.buttons.size == door.buttons.size
   claim every other in 0..door.buttons.size {
     other == result.rewiring.button or result.door.buttons[other] == door.buttons[other]
+  }
+
+  claim if result.rewiring.is_smallest {
+    result.is_smallest_for(door)
+  } else {
+    one_wire.is_not_enough(door)
   }
 
   rewiring = rewire.propose(door, diagonal)

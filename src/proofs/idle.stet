@@ -371,3 +371,58 @@ proof fn count_positions(idle: Idle) {
     position => idle.door.can_reach(position),
   )
 }
+
+// Idle counts that press no earlier button press this one for a whole number of its periods. So its
+// line can be taken out that many times, which leaves idle counts that start later.
+pub proof fn line_comes_out(idle: Idle, counts: [Int], line: Int, rest: [Int]) {
+  require counts.size == idle.basis.size, 0 <= line < counts.size, idle.door.is_idle(counts)
+  require every earlier in 0..line { counts[earlier] == 0 }
+  require rest == idle.without_line(counts, line)
+  claim idle.door.is_idle(rest) and every button in 0..=line { rest[button] == 0 }
+
+  size = counts.size
+  zeros = idle.sum([])
+  own = values(idle.basis[line])
+  times = idle.times_in(counts, line)
+  line_is_sound(idle, line)
+  prove is_sound(idle.door, line, idle.cycles[line], idle.basis[line])
+  prove every button in 0..size { own[button] == count_in(idle.basis, line, button) }
+  prove every at, dial in idle.door.dials {
+    idle.door.turned_by(rest, size, at).floor_mod(dial.size) == 0
+  } by {
+    door.turns_add_up(idle.door, rest, counts, -times, own, size, at)
+    numbers.multiples_add_up(
+      idle.door.turned_by(counts, size, at),
+      -times,
+      idle.door.turned_by(own, size, at),
+      dial.size,
+    )
+  }
+
+  prove every dial in 0..idle.door.dials.size { idle.door.turned_by(zeros, size, dial) == 0 } by {
+    door.turns_add_up(idle.door, zeros, zeros, 1, zeros, size, dial)
+  }
+
+  idle_is_back_at_start(idle.door, zeros)
+  idle_is_back_at_start(idle.door, rest)
+  first = Numbers { items: rest }
+  second = Numbers { items: zeros }
+  prove every earlier in 0..line { rest[earlier] == 0 }
+  prove 0 <= rest[line] < own[line]
+  prove are_rivals(idle.door, line, count_in(idle.basis, line, line), first.items, second.items)
+  prove first.items[line] == second.items[line]
+}
+
+pub spec fn Idle.times_in(self, counts: [Int], line: Int) -> Int {
+  (counts.get(line) else 0).floor_div(max(count_in(@basis, line, line), 1))
+}
+
+pub spec fn Idle.without_line(self, counts: [Int], line: Int) -> [Int] {
+  claim result.size == counts.size
+  claim every button, count in counts {
+    result[button] == count - @times_in(counts, line) * count_in(@basis, line, button)
+  }
+
+  range_list(0, counts.size)
+    .map(button => counts[button] - @times_in(counts, line) * count_in(@basis, line, button))
+}

@@ -1,0 +1,254 @@
+// Finds the smallest change to one wire that opens a door. Whatever it passes over has been ruled
+// out by a proved check.
+part proofs/one_wire
+
+import big { Integer }
+import ./counting { values }
+import ./diagonal { Diagonal }
+import ./door { Counts, Dial, Door, Play, can_be_pressed, follows, presses_for }
+import ./door { replay_by_tally, replay_is_a_sum, turns_add_up }
+import ./echelon
+import ./idle { Idle, line_comes_out }
+import ./numbers { divides, quotient, whole }
+import ./totals { Total }
+
+// A change to one wire that's larger than this isn't small, so it isn't looked for.
+const most_steps = 1000
+
+// The button is to turn the dial `step` further.
+pub data Change { button: Size, dial: Size, step: Int }
+
+// Whether `rewired` is the door after this change. Whole laps of the dial make no difference.
+pub spec fn Change.makes(self, door: Door, rewired: Door) -> Bool {
+  rewired.dials == door.dials
+    and rewired.buttons.size == door.buttons.size
+    and every button in 0..door.buttons.size {
+      every at, dial in door.dials {
+        further = rewired.turn(button, at) - door.turn(button, at)
+        if button == @button and at == @dial {
+          (further - @step).floor_mod(dial.size) == 0
+        } else {
+          further == 0
+        }
+      }
+    }
+}
+
+spec fn Change.is_on(self, door: Door) -> Bool {
+  @button < door.buttons.size and @dial < door.dials.size and @step != 0
+}
+
+spec fn Change.is_useless(self, door: Door) -> Bool {
+  every rewired: Door {
+    every play: Play {
+      not (@makes(door, rewired) and rewired.is_opened_by(play.presses))
+    }
+  }
+}
+
+spec fn Change.distance(self) -> Int { max(@step, -@step) }
+
+// Fewer steps come first. Ties go to the earliest dial, then the earliest button, then forward.
+spec fn Change.comes_before(self, other: Change) -> Bool {
+  if @distance() != other.distance() { return @distance() < other.distance() }
+  if @dial != other.dial { return @dial < other.dial }
+  if @button != other.button { return @button < other.button }
+  @step > other.step
+}
+
+// Whether every change that comes before this one leaves the door impossible.
+pub spec fn Change.is_first(self, door: Door) -> Bool {
+  @is_on(door) and every other: Change {
+    if other.is_on(door) and other.comes_before(self) { other.is_useless(door) }
+  }
+}
+
+// Whether every change of up to 1,000 steps to one wire leaves the door impossible.
+pub spec fn is_not_enough(door: Door) -> Bool {
+  every change: Change {
+    if change.is_on(door) and change.distance() <= 1000 { change.is_useless(door) }
+  }
+}
+
+// `obstacles` are the totals that show the door to be impossible.
+pub fn first_change(door: Door, obstacles: [Total]) -> Change? {
+  claim if result is some(change) { change.is_first(door) } else { is_not_enough(door) }
+
+  left_out = dials_left_out(door, obstacles)
+  var best: Change? = none, limit = most_steps
+  for dial in 0..door.dials.size {
+    invariant is_best_so_far(door, best, limit, dial, 0)
+
+    if limit == 0 { break }
+    if left_out[dial] { continue }
+    ways = Ways.ignoring(door, dial) else continue
+    for button in 0..door.buttons.size {
+      invariant is_best_so_far(door, best, limit, dial, button)
+
+      step = ways.smallest_step(door, dial, button, limit) else continue
+      best = Change { button, dial, step }
+      limit = step.abs() - 1
+    }
+  }
+
+  proof nothing_comes_first(door, best, limit)
+  best
+}
+
+// For each dial, whether a total leaves it out, and so would still be in the way if it was rewired.
+fn dials_left_out(door: Door, obstacles: [Total]) -> List<Bool> {
+  claim result.size == door.dials.size
+  claim every dial, is_left_out in result {
+    if is_left_out { others_miss(door, dial) }
+  }
+
+  var left_out = List.filled(door.dials.size, false)
+  for total in obstacles {
+    var is_checked = false
+    for dial in 0..door.dials.size {
+      invariant left_out.size == door.dials.size
+      invariant every at, is_left_out in left_out {
+        if is_left_out { others_miss(door, at) }
+      }
+
+      invariant if is_checked { total.fits(door) and total.blocks(door) }
+
+      if left_out[dial] or not divides(total.modulus, total.weights[dial]) { continue }
+      if not is_checked and not total.shows_impossible(door) { panic("a total is no obstacle") }
+      is_checked = true
+      proof total_stays_in_the_way(door, dial, total)
+      left_out[dial] = true
+    }
+  }
+
+  left_out
+}
+
+// All the ways to put every dial but one on its goal: `first`, plus any sum of the lines of `idle`.
+type Ways {
+  first: Counts,
+  idle: Idle,
+
+  // How far each of those turns the dial whose wire is to change.
+  first_turns: Integer,
+  idle_turns: List<Integer>,
+}
+
+fn Ways.ignoring(door: Door, dial: Size) -> Ways? {
+  claim if result is some(ways) { ways.are_for(door, dial) } else { others_miss(door, dial) }
+
+  // A dial with one position is always on its goal.
+  var dials = door.dials
+  dials[dial] = Dial { name: dials[dial].name, size: 1, start: 0, goal: 0 }
+  rest = Door { dials, buttons: door.buttons }
+
+  diagonal = Diagonal.of(rest)
+  match diagonal.solve(rest.start(), rest.goal()) {
+    :blocked(obstacles) => {
+      if not obstacles[0].shows_impossible(rest) { panic("a total is no obstacle") }
+      proof rest_is_impossible(door, dial, rest)
+      none
+    }
+    :solved(first) => {
+      if not rest.leads_to(first, rest.goal()) { panic("the other dials miss their goals") }
+      proof first_is_a_way(rest, first)
+      idle = Idle.of(rest, diagonal)
+      idle_turns = idle.basis.map(counts => how_far(door, counts, dial))
+      Ways { first, idle, first_turns: how_far(door, first, dial), idle_turns }
+    }
+  }
+}
+
+fn how_far(door: Door, counts: [Integer], dial: Size) -> Integer {
+  require counts.size == door.buttons.size, dial < door.dials.size
+  claim result.value() == door.turned_by(values(counts), counts.size, dial)
+
+  var turned = whole(0)
+  for button, count in counts {
+    invariant turned.value() == door.turned_by(values(counts), button, dial)
+
+    turned = turned.add(count.mul_int(door.buttons[button].turns[dial]))
+  }
+
+  turned
+}
+
+// The smallest change to how far this button turns the dial that lets one of the ways put that on
+// its goal too.
+fn Ways.smallest_step(self, door: Door, dial: Size, button: Size, limit: Int) -> Int? {
+  proved require @are_for(door, dial), button < door.buttons.size
+  claim if result is some(step) { step != 0 and -limit <= step <= limit }
+  claim if result is some(step) {
+    miss_up_to(door, button, dial, max(step, -step) - 1)
+      and (step > 0 or misses(door, button, dial, -step))
+  } else {
+    miss_up_to(door, button, dial, limit)
+  }
+
+  size = door.dials[dial].size
+  span = @span(whole(size), button)
+  if not @rules_out(door, dial, button, span, 0) { panic("the door opens") }
+
+  farthest = min(limit, size / 2)
+  for done in 0..farthest {
+    invariant miss_up_to(door, button, dial, done)
+
+    if not @rules_out(door, dial, button, span, done + 1) { return done + 1 }
+    if not @rules_out(door, dial, button, span, -done - 1) { return -done - 1 }
+  }
+
+  proof if farthest < limit { half_a_lap_is_enough(door, button, dial, limit) }
+  none
+}
+
+// Only two numbers matter of an idle line: how far it turns the dial, and how often it presses the
+// button. Every line's pair is a sum of multiples of (turns, presses) and (0, spare_presses).
+type Span { turns: Int, presses: Int, spare_presses: Int }
+
+fn Ways.span(self, size: Integer, button: Size) -> Span {
+  claim @is_spanned_by(button, result)
+
+  pairs: List<List<Integer>> =
+    List.filled_by(@idle.basis.size, line => [@idle_turns[line], @idle.basis[line][button]])
+  sums = echelon.pivots(pairs, [size, size], 2)
+    .map(sum => sum.map(entry => entry.to_int() else panic("it's at most the size")))
+  span = Span { turns: sums[0][0], presses: sums[0][1], spare_presses: sums[1][1] }
+  for line, counts in @idle.basis {
+    if not span.has(@idle_turns[line], counts[button]) { panic("an idle line was left out") }
+  }
+
+  span
+}
+
+fn Span.has(self, turns: Integer, presses: Integer) -> Bool {
+  claim if result { @spans(turns.value(), presses.value()) }
+
+  sums = quotient(turns, whole(@turns))
+  divides(whole(@turns), turns)
+    and divides(whole(@spare_presses), presses.sub(sums.mul_int(@presses)))
+}
+
+// A change by `step` turns the dial `step` further for each press of the button. It's of no use if
+// the idle lines then move the dial in strides, and `first` doesn't miss by a whole number of
+// those.
+fn Ways.rules_out(self, door: Door, dial: Size, button: Size, span: Span, step: Int) -> Bool {
+  proved require @are_for(door, dial), button < door.buttons.size, @is_spanned_by(button, span)
+  claim if result { misses(door, button, dial, step) }
+
+  Dial { size, start, goal, .. } = door.dials[dial]
+  by_sum = Int((i128(span.presses) * step + span.turns).floor_mod(size))
+  by_spare = Int((i128(span.spare_presses) * step).floor_mod(size))
+  stride = size.gcd(by_sum).gcd(by_spare)
+  miss = whole(goal - start).sub(@first_turns).sub(@first[button].mul_int(step))
+  if divides(whole(stride), miss) { return false }
+
+  proof {
+    numbers.divisor_carries_over(size, size.gcd(by_sum), stride)
+    numbers.divisor_carries_over(by_sum, size.gcd(by_sum), stride)
+    numbers.divisor_carries_over(span.turns + span.presses * step, size, stride)
+    numbers.divisor_carries_over(span.spare_presses * step, size, stride)
+    strides_miss(self, door, dial, button, span, step, stride)
+  }
+
+  true
+}
