@@ -11,6 +11,19 @@ pub fn modulo(n: Integer, modulus: Integer) -> Integer {
   division.remainder
 }
 
+// Elimination spends most of its time here, so the usual case avoids big numbers.
+pub fn add_product(n: Integer, a: Integer, b: Integer, modulus: Integer) -> Integer {
+  require modulus.sign() > 0
+  claim result.value() == (n.value() + a.value() * b.value()).floor_mod(modulus.value())
+
+  if (n.to_int(), a.to_int(), b.to_int(), modulus.to_int())
+      is (some(x), some(y), some(z), some(m)) {
+    return whole(Int((i128(y) * z + x).floor_mod(m)))
+  }
+
+  modulo(n.add(a.mul(b)), modulus)
+}
+
 // Divides, and rounds down.
 pub fn quotient(n: Integer, divisor: Integer) -> Integer {
   claim if divisor.value() > 0 { result.value() == n.value().floor_div(divisor.value()) }

@@ -1,6 +1,6 @@
 // Lists of whole numbers in which each entry has a modulus, and the steps of elimination on them.
 import big { Integer }
-import ./numbers { bezout, divides, modulo, quotient, whole }
+import ./numbers { add_product, bezout, divides, modulo, quotient, whole }
 
 pub type Vector = List<Integer>
 
@@ -21,7 +21,7 @@ pub fn add_multiple(edit vector: Vector, times: Integer, other: [Integer], modul
   if times.is_zero() { return }
   for at, entry in other {
     if not entry.is_zero() {
-      vector[at] = modulo(vector[at].add(times.mul(entry)), moduli[at])
+      vector[at] = add_product(vector[at], times, entry, moduli[at])
     }
   }
 }
@@ -41,7 +41,7 @@ pub fn Step.clearing(pivot: Integer, entry: Integer) -> Step {
 
 pub fn Step.apply(self, edit x: Integer, edit y: Integer, modulus: Integer) {
   match self {
-    :add(times) => if not x.is_zero() { y = modulo(y.add(times.mul(x)), modulus) }
+    :add(times) => if not x.is_zero() { y = add_product(y, times, x, modulus) }
     :mix(a, b, c, d) => if not (x.is_zero() and y.is_zero()) {
       new_x = modulo(a.mul(x).add(b.mul(y)), modulus)
       y = modulo(c.mul(x).add(d.mul(y)), modulus)
