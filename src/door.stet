@@ -84,6 +84,10 @@ pub spec fn Door.is_opened_by(self, presses: [Int]) -> Bool {
   every dial in 0..@dials.size { @replay(presses, dial) == @dials[dial].goal }
 }
 
+pub spec fn Door.can_be_opened(self) -> Bool {
+  any play: Play { @is_opened_by(play.presses) }
+}
+
 pub spec fn Door.has_buttons(self, presses: [Int]) -> Bool {
   every button in presses { 0 <= button < @buttons.size }
 }

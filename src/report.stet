@@ -1,12 +1,18 @@
 // Puts what was found about a door into words. Each function returns one paragraph.
+//
+// A caller has to prove that what it passes is true of the door, so nothing unchecked is reported.
 import big { Integer }
 import unicode
 import ./door { Door }
 import ./door_file { signed }
 import ./idle { Idle }
-import ./numbers { quotient, whole }
+import ./numbers { whole }
+import ./share { Share }
 import ./totals { Total }
 import ./verdict { Rescue, Solution }
+
+const is_shortest = "That's the shortest: every way with fewer presses has been ruled out."
+const is_smallest = "No smaller change to one wire would do. "
 
 pub fn heading(door: Door) -> Text {
   "The door has {door.dials.size.with_noun("dial")} and {door.buttons.size.with_noun("button")}.\n"
@@ -14,20 +20,27 @@ pub fn heading(door: Door) -> Text {
 
 // `subject` is what to call the door.
 pub fn solution(subject: Str, door: Door, found: Solution) -> Text {
+  proved require found.opens(door), found.is_bounded(door)
+
   length = found.length()
   if length.is_zero() {
     return "{subject} is already open: every dial starts on its goal.\n"
   }
 
-  standing = if found.is_shortest() {
-    "That's the shortest: every way with fewer presses has been ruled out."
-  } else {
-    "There may be a shorter way, but it takes at least {presses(found.at_least)}. "
-      + "A larger --search looks further."
+  order = if found.counts.count(count => not count.is_zero()) > 1 { ", in any order" } else { "" }
+  "{subject} opens in {presses(length)}{order}:\n  {combination(door, found.counts)}\n"
+    + "{standing(door, found)}\n"
+}
+
+fn standing(door: Door, found: Solution) -> Text {
+  proved require found.is_bounded(door)
+  claim if result == is_shortest {
+    door.needs_at_least(found.counts.sum(count => count.value()))
   }
 
-  order = if found.counts.count(count => not count.is_zero()) > 1 { ", in any order" } else { "" }
-  "{subject} opens in {presses(length)}{order}:\n  {combination(door, found.counts)}\n{standing}\n"
+  if found.is_shortest() { return is_shortest }
+  "There may be a shorter way, but it takes at least {presses(found.at_least)}. "
+    + "A larger --search looks further."
 }
 
 // Shows where the dials point after each button's presses.
@@ -52,6 +65,8 @@ fn position_row(label: Text, position: [Int]) -> List<Text> {
 }
 
 pub fn obstacle(door: Door, total: Total) -> Text {
+  proved require total.blocks(door)
+
   var rows: List<List<Text>> = [
     ["", "total", "remainder"],
     total_row("at the start", total.at(door.start()), total, sign: ""),
@@ -100,6 +115,8 @@ fn formula(door: Door, total: Total) -> Text {
 }
 
 pub fn rescue(door: Door, found: Rescue) -> Text {
+  proved require found.rescues(door)
+
   before = door.buttons[found.rewiring.button]
   after = found.door.buttons[found.rewiring.button]
   var text = "To rescue it, rewire {before.name}:\n"
@@ -109,23 +126,32 @@ pub fn rescue(door: Door, found: Rescue) -> Text {
     text.add("  turn {dial.name} by {change}\n")
   }
 
-  if found.rewiring.is_smallest { text.add("No smaller change to one wire would do. ") }
-  text + "Its line becomes:\n  {door_file.button_line(door.dials, after)}\n"
+  text
+    + assurance(door, found)
+    + "Its line becomes:\n  {door_file.button_line(door.dials, after)}\n"
 }
 
-pub fn share(door: Door, reachable: Integer) -> Text {
-  var positions = whole(1)
-  for dial in door.dials { positions = positions.mul_int(dial.size) }
+fn assurance(door: Door, found: Rescue) -> Str {
+  proved require found.rescues(door)
+  claim result.is_empty() or found.is_smallest_for(door)
+
+  if found.rewiring.is_smallest { is_smallest } else { "" }
+}
+
+pub fn share(door: Door, found: Share) -> Text {
+  proved require found.is_exact(door)
+
+  Share { reachable, positions, one_in } = found
   if reachable == positions {
     return "Every position can be reached ({number(positions)} in all).\n"
   }
 
-  // The positions fall into classes of one size, so the share is always 1 in a whole number.
-  "1 position in {number(quotient(positions, reachable))} can be reached"
-    + " ({number(reachable)} of {number(positions)}).\n"
+  "1 position in {number(one_in)} can be reached ({number(reachable)} of {number(positions)}).\n"
 }
 
 pub fn idle_combinations(door: Door, idle: Idle) -> Text {
+  proved require idle.door == door
+
   var text = "Each button changes nothing after a full cycle:\n  {combination(door, idle.cycles)}\n"
   mixtures = idle.mixtures()
   if mixtures.is_empty() { return text + "Only full cycles change nothing.\n" }
@@ -153,7 +179,11 @@ fn combination(door: Door, counts: [Integer]) -> Text {
   parts.join(", ")
 }
 
-fn number(n: Integer) -> Text { n.decimal().with_commas() }
+fn number(n: Integer) -> Text {
+  claim result == decimal_with_commas(n.value())
+
+  n.decimal().with_commas()
+}
 
 fn presses(count: Integer) -> Text {
   if count == whole(1) { "1 press" } else { "{number(count)} presses" }

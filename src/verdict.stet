@@ -1,7 +1,8 @@
 // Decides whether a door opens. Nothing is returned from here until a proved check has accepted it.
 import big { Integer }
+import ./counting { values }
 import ./diagonal { Diagonal }
-import ./door { Counts, Door, Play, follows }
+import ./door { Counts, Door, Play, can_be_pressed, follows, presses_for }
 import ./explain
 import ./numbers
 import ./one_wire { Change }
@@ -32,6 +33,16 @@ pub spec fn Solution.opens(self, door: Door) -> Bool {
 
 // Nothing opens the door in fewer presses than the bound.
 pub spec fn Solution.is_bounded(self, door: Door) -> Bool { door.needs_at_least(@at_least.value()) }
+
+// A player can really make a solution's presses, however many there are.
+pub proof fn solution_can_be_played(solution: Solution, door: Door) {
+  require solution.opens(door)
+  claim door.can_be_opened()
+
+  play = Play { presses: presses_for(values(solution.counts)) }
+  can_be_pressed(door, values(solution.counts))
+  prove follows(play.presses, solution.counts)
+}
 
 pub type Verdict = opens(Solution) | impossible(Total)
 
@@ -70,6 +81,17 @@ pub data Rescue { rewiring: Rewiring, door: Door, solution: Solution }
 // the same size that comes first in a tie.
 pub spec fn Rescue.is_smallest_for(self, door: Door) -> Bool {
   any change: Change { change.makes(door, @door) and change.is_first(door) }
+}
+
+// The rewired door opens, and differs from this one in just the button that's named.
+pub spec fn Rescue.rescues(self, door: Door) -> Bool {
+  @solution.opens(@door)
+    and @door.dials == door.dials
+    and @door.buttons.size == door.buttons.size
+    and (every other in 0..door.buttons.size {
+      other == @rewiring.button or @door.buttons[other] == door.buttons[other]
+    })
+    and (not @rewiring.is_smallest or @is_smallest_for(door))
 }
 
 // The door has to be impossible, and to have a button.

@@ -3,6 +3,7 @@ import ./diagonal { Diagonal }
 import ./door { Door }
 import ./idle { Idle }
 import ./report
+import ./share { Share }
 import ./verdict { Solution }
 
 pub data Study { opens: Bool, text: Text }
@@ -12,9 +13,25 @@ pub data Study { opens: Bool, text: Text }
 fn default_search_limit(door: Door) -> Int { 50_000_000 / (door.dials.size + 30) }
 
 pub fn study(door: Door, search_limit: Int?, replays: Bool) -> Study {
+  claim result.opens == door.can_be_opened()
+
+  // Each paragraph is about the designer's own door, but for the one that opens the rewired door.
+  claim before report.obstacle(shown, _) { shown == door }
+  claim before report.share(shown, _) { shown == door }
+  claim before report.idle_combinations(shown, _) { shown == door }
+  claim before report.rescue(shown, _) { shown == door }
+  claim before report.solution(subject, shown, _) {
+    if subject == "It" {
+      shown == door
+    } else {
+      any report.rescue(_, found) returned _ { shown == found.door }
+    }
+  }
+
   limit = search_limit else default_search_limit(door)
   diagonal = Diagonal.of(door)
   outcome = verdict.decide(door, diagonal, limit)
+  proof if outcome is :opens(solution) { verdict.solution_can_be_played(solution, door) }
 
   var paragraphs: List<Text> = [report.heading(door)]
   match outcome {
@@ -23,7 +40,7 @@ pub fn study(door: Door, search_limit: Int?, replays: Bool) -> Study {
   }
 
   idle = Idle.of(door, diagonal)
-  paragraphs.push(report.share(door, idle.reachable()))
+  paragraphs.push(report.share(door, Share.of(idle)))
   paragraphs.push(report.idle_combinations(door, idle))
   if outcome is :impossible(_) {
     rescue = verdict.rescue(door, diagonal, limit)
@@ -35,6 +52,8 @@ pub fn study(door: Door, search_limit: Int?, replays: Bool) -> Study {
 }
 
 fn opening(subject: Str, door: Door, solution: Solution, replays: Bool) -> Text {
+  proved require solution.opens(door), solution.is_bounded(door)
+
   text = report.solution(subject, door, solution)
   if replays { "{text}\n{report.replay(door, solution.counts)}" } else { text }
 }

@@ -3,7 +3,7 @@ import ./door_file
 import ./large_model { count_reachable, count_sums, position_after, product, remainder }
 import ./model { distances, goal_of, ints, replay, start_of, wholes }
 import ./numbers { whole }
-import ./reading { Combinations, Obstacle, Opening, Rescue, Row, Share }
+import ./reading { Combinations, Obstacle, Opening, Rescue, Row }
 
 test "a small door's report is true for a player who tries everything" (seed: u64, replays: Bool) {
   door = model.small_door(seed)
@@ -109,7 +109,7 @@ fn row_of(obstacle: Obstacle, label: Str, values: [Int]) -> Row {
   Row { label, numbers: [total, remainder(total, obstacle.modulus)] }
 }
 
-fn expect_true_share(door: Door, share: Share) {
+fn expect_true_share(door: Door, share: reading.Share) {
   expect share.positions == product(large_model.sizes_of(door))
   expect share.reachable == count_reachable(door)
   expect share.one_in.mul(share.reachable) == share.positions
