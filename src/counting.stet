@@ -41,11 +41,7 @@ pub fn product(factors: [Integer]) -> Integer {
   claim result.value() == multiplied(values(factors))
 
   var total = Integer.from_int(1)
-  for at, factor in factors {
-    invariant total.value() == multiplied(values(factors)[..at])
-
-    total = total.mul(factor)
-  }
+  for factor in factors { total = total.mul(factor) }
 
   total
 }

@@ -51,10 +51,6 @@ fn Idle.checked(door: Door, cycles: [Integer], basis: [Counts], totals: [Total])
   size = door.buttons.size
   if cycles.size != size or basis.size != size or totals.size != size { return none }
   for button, counts in basis {
-    invariant every done in 0..button {
-      is_sound(door, done, cycles[done], basis[done]) and changes_nothing(door, basis[done])
-    }
-
     if not check_changes_nothing(door, counts) { return none }
     period = counts[button]
     if period.sign() <= 0 or counts[..button].any(count => not count.is_zero()) { return none }
@@ -122,7 +118,6 @@ pub fn Idle.reachable(self) -> Integer {
   claim reaches_exactly(@door, result.value())
 
   periods = List.filled_by(@basis.size, button => @basis[button][button])
-  prove values(periods) == @periods()
   proof count_positions(self)
   counting.product(periods)
 }
@@ -197,7 +192,6 @@ pub fn Idle.count(self) -> Integer {
     line_is_sound(self, at)
   }
 
-  prove values(factors) == @periods_per_cycle()
   proof count_combinations(self)
   counting.product(factors).sub_int(1)
 }
@@ -208,7 +202,6 @@ pub proof fn cycle_changes_nothing(idle: Idle, button: Int, presses: [Int]) {
   require every pressed in presses { pressed == button }
   claim idle.door.position_after(presses) == idle.door.start()
 
-  line_is_sound(idle, button)
   prove every at, dial in idle.door.dials { idle.door.replay(presses, at) == dial.start } by {
     door.replay_is_a_sum(idle.door, presses, at)
     prove idle.door.turned(presses, at) == presses.size * idle.door.turn(button, at)

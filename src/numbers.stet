@@ -96,18 +96,10 @@ pub proof fn remainder_is_kept(n: Int, added: Int, modulus: Int) {
 pub proof fn multiples_add_up(a: Int, times: Int, b: Int, modulus: Int) {
   require modulus > 0, a.floor_mod(modulus) == 0, b.floor_mod(modulus) == 0
   claim (a + times * b).floor_mod(modulus) == 0
-
-  multiple_is_ignored(a, times * b.floor_div(modulus), modulus)
 }
 
 // Taking a remainder by a multiple of the divisor first makes no difference.
 pub proof fn divisor_carries_over(n: Int, multiple: Int, divisor: Int) {
   require multiple > 0, divisor > 0, multiple.floor_mod(divisor) == 0
   claim n.floor_mod(multiple).floor_mod(divisor) == n.floor_mod(divisor)
-
-  multiple_is_ignored(
-    n.floor_mod(multiple),
-    n.floor_div(multiple) * multiple.floor_div(divisor),
-    divisor,
-  )
 }

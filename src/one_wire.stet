@@ -77,6 +77,7 @@ pub fn first_change(door: Door, obstacles: [Total]) -> Change? {
   left_out = dials_left_out(door, obstacles)
   var best: Change? = none, limit = most_steps
   for dial in 0..door.dials.size {
+    // Every change to an earlier dial that would come before `best` has been ruled out.
     invariant is_best_so_far(door, best, limit, dial, 0)
 
     if limit == 0 { break }
@@ -106,11 +107,6 @@ fn dials_left_out(door: Door, obstacles: [Total]) -> List<Bool> {
   for total in obstacles {
     var is_checked = false
     for dial in 0..door.dials.size {
-      invariant left_out.size == door.dials.size
-      invariant every at, is_left_out in left_out {
-        if is_left_out { others_miss(door, at) }
-      }
-
       invariant if is_checked { total.fits(door) and total.blocks(door) }
 
       if left_out[dial] or not divides(total.modulus, total.weights[dial]) { continue }
@@ -165,8 +161,6 @@ fn how_far(door: Door, counts: [Integer], dial: Size) -> Integer {
 
   var turned = whole(0)
   for button, count in counts {
-    invariant turned.value() == door.turned_by(values(counts), button, dial)
-
     turned = turned.add(count.mul_int(door.buttons[button].turns[dial]))
   }
 
@@ -191,8 +185,6 @@ fn Ways.smallest_step(self, door: Door, dial: Size, button: Size, limit: Int) ->
 
   farthest = min(limit, size / 2)
   for done in 0..farthest {
-    invariant miss_up_to(door, button, dial, done)
-
     if not @rules_out(door, dial, button, span, done + 1) { return done + 1 }
     if not @rules_out(door, dial, button, span, -done - 1) { return -done - 1 }
   }
@@ -243,7 +235,6 @@ fn Ways.rules_out(self, door: Door, dial: Size, button: Size, span: Span, step: 
   if divides(whole(stride), miss) { return false }
 
   proof {
-    numbers.divisor_carries_over(size, size.gcd(by_sum), stride)
     numbers.divisor_carries_over(by_sum, size.gcd(by_sum), stride)
     numbers.divisor_carries_over(span.turns + span.presses * step, size, stride)
     numbers.divisor_carries_over(span.spare_presses * step, size, stride)

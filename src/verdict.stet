@@ -39,9 +39,7 @@ pub proof fn solution_can_be_played(solution: Solution, door: Door) {
   require solution.opens(door)
   claim door.can_be_opened()
 
-  play = Play { presses: presses_for(values(solution.counts)) }
   can_be_pressed(door, values(solution.counts))
-  prove follows(play.presses, solution.counts)
 }
 
 pub type Verdict = opens(Solution) | impossible(Total)

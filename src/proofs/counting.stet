@@ -22,9 +22,7 @@ proof fn readings_differ(number: Int, limits: [Int]) {
 
   if limits.last() is some(last) {
     earlier = limits[..limits.size - 1]
-    quotient_bound(number, last, multiplied(earlier))
     readings_differ(number.floor_div(last), earlier)
-    prove reading(number, limits)[..earlier.size] == reading(number.floor_div(last), earlier)
   }
 }
 
@@ -36,10 +34,6 @@ proof fn every_list_is_read(list: [Int], limits: [Int]) {
   if not limits.is_empty() {
     last = limits.size - 1
     every_list_is_read(list[..last], limits[..last])
-    before = steps_to(list[..last], limits[..last])
-    prove (before + 1) * limits[last] <= multiplied(limits[..last]) * limits[last]
-    prove steps_to(list, limits).floor_div(limits[last]) == before
-    prove steps_to(list, limits).floor_mod(limits[last]) == list[last]
   }
 }
 
@@ -78,20 +72,13 @@ pub proof fn count_by_pairing(limits: [Int], pair: fn([Int]) -> [Int], passes: f
   count = multiplied(limits)
   product_is_positive(limits)
   lines = Lists { items: range_list(0, count).map(number => pair(reading(number, limits))) }
-  prove every i in 0..count { passes(lines.items[i]) } by {
-    readings_differ(i, limits)
-    a = Numbers { items: reading(i, limits) }
-    prove passes(pair(a.items))
-  }
+  prove every i in 0..count { passes(lines.items[i]) } by { readings_differ(i, limits) }
 
   prove every i in 0..count {
     every j in 0..i { lines.items[i] != lines.items[j] }
   } by {
     readings_differ(i, limits)
     readings_differ(j, limits)
-    a = Numbers { items: reading(i, limits) }
-    b = Numbers { items: reading(j, limits) }
-    prove pair(a.items) != pair(b.items)
   }
 
   prove every a: Numbers {
@@ -99,9 +86,5 @@ pub proof fn count_by_pairing(limits: [Int], pair: fn([Int]) -> [Int], passes: f
   } by {
     every_list_is_read(a.items, limits)
     prove lines.items[steps_to(a.items, limits)] == pair(a.items)
-  }
-
-  prove every list: Numbers {
-    if passes(list.items) { lines.items.has(list.items) }
   }
 }

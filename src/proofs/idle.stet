@@ -46,8 +46,6 @@ proof fn turns_whole_laps(door: Door, counts: [Integer]) {
   play = Play { presses: presses_for(values(counts)) }
   can_be_pressed(door, values(counts))
   prove follows(play.presses, counts)
-  prove door.position_after(play.presses) == door.start()
-  idle_is_back_at_start(door, values(counts))
 }
 
 // Up to the button, the total is what the earlier ones left. After it, the total stays as it is.
@@ -82,23 +80,13 @@ proof fn total_after(door: Door, button: Int, total: Total, counts: [Int], done:
   if last > button { total_after(door, button, total, counts, last) }
 }
 
-proof fn same_so_far(door: Door, a: [Int], b: [Int], done: Int, dial: Int) {
-  require 0 <= done <= a.size, a.size == b.size, every button in 0..done { a[button] == b[button] }
-  claim door.turned_by(a, done, dial) == door.turned_by(b, done, dial)
-
-  if done > 0 { same_so_far(door, a, b, done - 1, dial) }
-}
-
 proof fn strides_differ(from: Int, stride: Int, period: Int, a: Int, b: Int) {
   require stride > 0, 0 <= a < period, 0 <= b < period
   require (from + a * stride).floor_mod(stride * period)
     == (from + b * stride).floor_mod(stride * period)
   claim a == b
 
-  prove 0 <= a * stride < stride * period and 0 <= b * stride < stride * period
-
   numbers.remainder_is_kept(from + a * stride, b * stride - a * stride, stride * period)
-  prove a * stride == b * stride
 }
 
 proof fn total_tells_apart(door: Door, button: Int, period: Int, total: Total) {
@@ -117,11 +105,8 @@ proof fn total_tells_apart(door: Door, button: Int, period: Int, total: Total) {
   } by {
     prove every dial in 0..door.dials.size {
       door.left_by(a.items, button)[dial] == door.left_by(b.items, button)[dial]
-    } by {
-      same_so_far(door, a.items, b.items, button, dial)
     }
 
-    prove door.left_by(a.items, button) == door.left_by(b.items, button)
     total_after(door, button, total, a.items, door.buttons.size)
     total_after(door, button, total, b.items, door.buttons.size)
     strides_differ(
@@ -189,19 +174,12 @@ proof fn line_is_sound(idle: Idle, line: Int) {
   claim every earlier in 0..line { count_in(idle.basis, line, earlier) == 0 }
   claim is_whole_laps(idle.door, line, idle.cycle(line))
   claim tells_apart(idle.door, line, count_in(idle.basis, line, line))
-
-  prove is_sound(idle.door, line, idle.cycles[line], idle.basis[line])
 }
 
 proof fn whole_periods_go(count: Int, period: Int, cycle: Int) {
   require period > 0, cycle > 0, cycle.floor_mod(period) == 0
   claim 0 <= count.floor_mod(cycle).floor_div(period) < cycle.floor_div(period)
   claim (count - count.floor_mod(cycle).floor_div(period) * period).floor_mod(cycle) < period
-
-  left = count.floor_mod(cycle)
-  quotient_bound(left, period, cycle.floor_div(period))
-  prove period <= cycle
-  numbers.multiple_is_ignored(left.floor_mod(period), count.floor_div(cycle), cycle)
 }
 
 proof fn less_than_a_period_is_left(idle: Idle, counts: [Int], done: Int, button: Int) {
@@ -216,10 +194,8 @@ proof fn less_than_a_period_is_left(idle: Idle, counts: [Int], done: Int, button
   last = done - 1
   earlier = idle.repeats_in(counts, last)
   line_is_sound(idle, last)
-  prove idle.repeats_in(counts, done)[..last] == earlier
   if button < last {
     less_than_a_period_is_left(idle, counts, last, button)
-    prove count_in(idle.basis, last, button) == 0
   } else {
     whole_periods_go(
       counts[last] - added_up(idle.basis, earlier, last),
@@ -242,14 +218,7 @@ proof fn sums_are_idle(idle: Idle, repeats: [Int], dial: Int) {
     line = values(idle.basis[earlier.size])
     prove is_sound(idle.door, earlier.size, idle.cycles[earlier.size], idle.basis[earlier.size])
     sums_are_idle(idle, earlier, dial)
-    prove every button in 0..size { line[button] == count_in(idle.basis, earlier.size, button) }
     door.turns_add_up(idle.door, sum, idle.sum(earlier), last, line, size, dial)
-    numbers.multiples_add_up(
-      idle.door.turned_by(idle.sum(earlier), size, dial),
-      last,
-      idle.door.turned_by(line, size, dial),
-      idle.door.dials[dial].size,
-    )
   } else {
     door.turns_add_up(idle.door, sum, sum, 1, sum, size, dial)
   }
@@ -270,9 +239,6 @@ proof fn cycles_turn_nothing(idle: Idle, counts: [Int], done: Int, dial: Int) {
     cycles = counts[last].floor_div(idle.cycle(last))
     per_cycle = idle.cycle(last) * idle.door.turn(last, dial)
     prove counts[last] == idle.wrapped(counts)[last] + cycles * idle.cycle(last)
-    prove idle.door.turned_by(counts, done, dial)
-        - idle.door.turned_by(idle.wrapped(counts), done, dial)
-      == before + cycles * per_cycle
     numbers.multiples_add_up(before, cycles, per_cycle, idle.door.dials[dial].size)
   }
 }
@@ -319,11 +285,6 @@ proof fn one_way_to_each(idle: Idle, a: [Int], b: [Int], done: Int) {
   if done > 0 {
     last = done - 1
     one_way_to_each(idle, a, b, last)
-    line_is_sound(idle, last)
-    first = Numbers { items: a }
-    second = Numbers { items: b }
-    prove are_rivals(idle.door, last, count_in(idle.basis, last, last), first.items, second.items)
-    prove first.items[last] == second.items[last]
   }
 }
 
@@ -332,13 +293,10 @@ proof fn count_positions(idle: Idle) {
 
   size = idle.basis.size
   periods = idle.periods()
-  prove every button in 0..size { periods[button] > 0 } by { line_is_sound(idle, button) }
   prove every a: Numbers {
     if is_below(a.items, periods) { idle.door.can_reach(idle.door.left_by(a.items, size)) }
   } by {
     can_be_pressed(idle.door, a.items)
-    play = Play { presses: presses_for(a.items) }
-    prove idle.door.position_after(play.presses) == idle.door.left_by(a.items, size)
   }
 
   prove every a: Numbers {
@@ -361,8 +319,6 @@ proof fn count_positions(idle: Idle) {
   } by {
     door.replay_by_tally(idle.door, play.presses)
     what_is_left_goes_as_far(idle, idle.door.tally(play.presses))
-    left = Numbers { items: idle.left_of(idle.door.tally(play.presses)) }
-    prove is_below(left.items, periods)
   }
 
   counting.count_by_pairing(
@@ -386,17 +342,10 @@ pub proof fn line_comes_out(idle: Idle, counts: [Int], line: Int, rest: [Int]) {
   times = idle.times_in(counts, line)
   line_is_sound(idle, line)
   prove is_sound(idle.door, line, idle.cycles[line], idle.basis[line])
-  prove every button in 0..size { own[button] == count_in(idle.basis, line, button) }
   prove every at, dial in idle.door.dials {
     idle.door.turned_by(rest, size, at).floor_mod(dial.size) == 0
   } by {
     door.turns_add_up(idle.door, rest, counts, -times, own, size, at)
-    numbers.multiples_add_up(
-      idle.door.turned_by(counts, size, at),
-      -times,
-      idle.door.turned_by(own, size, at),
-      dial.size,
-    )
   }
 
   prove every dial in 0..idle.door.dials.size { idle.door.turned_by(zeros, size, dial) == 0 } by {
@@ -410,7 +359,6 @@ pub proof fn line_comes_out(idle: Idle, counts: [Int], line: Int, rest: [Int]) {
   prove every earlier in 0..line { rest[earlier] == 0 }
   prove 0 <= rest[line] < own[line]
   prove are_rivals(idle.door, line, count_in(idle.basis, line, line), first.items, second.items)
-  prove first.items[line] == second.items[line]
 }
 
 pub spec fn Idle.times_in(self, counts: [Int], line: Int) -> Int {

@@ -29,7 +29,6 @@ proof fn idle_presses_are_a_sum(idle: Idle, presses: [Int]) {
     door.turns_add_up(idle.door, zeros, zeros, 1, zeros, size, dial)
   }
 
-  idle_is_back_at_start(idle.door, zeros)
   one_way_to_each(idle, idle.left_of(counts), zeros, size)
   prove every line in 0..size { 0 <= repeats[line] < idle.periods_per_cycle()[line] } by {
     less_than_a_period_is_left(idle, counts, size, line)
@@ -67,8 +66,6 @@ proof fn unused_line_adds_nothing(lines: [Counts], more: [Counts], repeats: [Int
 
   if not repeats.is_empty() {
     unused_line_adds_nothing(lines, more, repeats[..repeats.size - 1], button)
-    prove count_in(lines + more, repeats.size - 1, button)
-      == count_in(lines, repeats.size - 1, button)
   }
 }
 
@@ -89,7 +86,6 @@ proof fn mixtures_are_enough(idle: Idle, repeats: [Int], button: Int) {
     mixtures_are_enough(idle, repeats[..line], button)
     if idle.is_mixture(line) {
       unused_line_adds_nothing(idle.mixtures_before(line), [idle.basis[line]], earlier, button)
-      prove idle.for_mixtures(repeats)[..earlier.size] == earlier
       prove count_in(mixtures, earlier.size, button) == count_in(idle.basis, line, button)
     } else {
       prove times == 0
@@ -123,12 +119,7 @@ proof fn own_line_is_last(idle: Idle, repeats: [Int], button: Int) {
     == added_up(idle.basis, repeats[..button], button) + repeats[button] * idle.periods()[button]
 
   last = repeats.size - 1
-  if button < last {
-    own_line_is_last(idle, repeats[..last], button)
-    line_is_sound(idle, last)
-    prove repeats[..last][..button] == repeats[..button]
-    prove count_in(idle.basis, last, button) == 0
-  }
+  if button < last { own_line_is_last(idle, repeats[..last], button) }
 }
 
 proof fn sums_differ(idle: Idle, a: [Int], b: [Int], done: Int) {
@@ -139,18 +130,9 @@ proof fn sums_differ(idle: Idle, a: [Int], b: [Int], done: Int) {
   if done > 0 {
     last = done - 1
     sums_differ(idle, a, b, last)
-    line_is_sound(idle, last)
     own_line_is_last(idle, a, last)
     own_line_is_last(idle, b, last)
-    prove idle.wrapped(idle.sum(a))[last] == idle.wrapped(idle.sum(b))[last]
     prove idle.periods()[last] * idle.periods_per_cycle()[last] == idle.cycle(last)
-    strides_differ(
-      added_up(idle.basis, a[..last], last),
-      idle.periods()[last],
-      idle.periods_per_cycle()[last],
-      a[last],
-      b[last],
-    )
   }
 }
 
@@ -161,23 +143,16 @@ proof fn sums_are_counted(idle: Idle, repeats: [Int]) {
   size = repeats.size
   sum = idle.sum(repeats)
   counts = idle.wrapped(sum)
-  prove every button in 0..size { 0 <= counts[button] < values(idle.cycles)[button] } by {
-    line_is_sound(idle, button)
-  }
+  prove every button in 0..size { 0 <= counts[button] < values(idle.cycles)[button] }
 
   prove every at, dial in idle.door.dials {
     idle.door.turned_by(counts, size, at).floor_mod(dial.size) == 0
   } by {
     sums_are_idle(idle, repeats, at)
     cycles_turn_nothing(idle, sum, size, at)
-    turned = idle.door.turned_by(counts, size, at)
-    numbers.remainder_is_kept(turned, idle.door.turned_by(sum, size, at) - turned, dial.size)
   }
 
-  idle_is_back_at_start(idle.door, counts)
   can_be_pressed(idle.door, counts)
-  play = Play { presses: presses_for(counts) }
-  prove idle.door.position_after(play.presses) == idle.door.start()
 }
 
 proof fn count_combinations(idle: Idle) {
@@ -185,7 +160,6 @@ proof fn count_combinations(idle: Idle) {
 
   size = idle.basis.size
   limits = idle.periods_per_cycle()
-  prove every line in 0..size { limits[line] > 0 } by { line_is_sound(idle, line) }
   prove every a: Numbers {
     if is_below(a.items, limits) { idle.is_counted(idle.wrapped(idle.sum(a.items))) }
   } by {
@@ -216,8 +190,6 @@ proof fn count_combinations(idle: Idle) {
     counts = idle.door.tally(play.presses)
     idle_presses_are_a_sum(idle, play.presses)
     prove idle.wrapped(counts) == counts
-    repeats = Numbers { items: idle.repeats_in(counts, size) }
-    prove is_below(repeats.items, limits)
   }
 
   counting.count_by_pairing(

@@ -120,11 +120,8 @@ proof fn opening_hits(door: Door, change: Change, rewired: Door, presses: [Int])
   Change { button, dial, step } = change
   counts = door.tally(presses)
   size = counts.size
-  prove rewired.tally(presses) == counts
   replay_by_tally(rewired, presses)
-  prove every at, each in door.dials { rewired.left_by(counts, size)[at] == each.goal } by {
-    prove rewired.position_after(presses)[at] == each.goal
-  }
+  prove every at, each in door.dials { rewired.left_by(counts, size)[at] == each.goal }
 
   prove every at, each in door.dials {
     at == dial or door.left_by(counts, size)[at] == each.goal
@@ -133,15 +130,7 @@ proof fn opening_hits(door: Door, change: Change, rewired: Door, presses: [Int])
   }
 
   further = rewired.turn(button, dial) - door.turn(button, dial)
-  lap = door.dials[dial].size
   turned_further(door, rewired, button, further, counts, size, dial)
-  numbers.multiples_add_up(0, counts[button], further - step, lap)
-  numbers.remainder_is_kept(
-    door.dials[dial].start + turned_after(door, button, dial, step, counts),
-    counts[button] * (further - step),
-    lap,
-  )
-  prove rewired.left_by(counts, size)[dial] == door.dials[dial].goal
 }
 
 proof fn a_miss_is_useless(door: Door, change: Change) {
@@ -202,11 +191,6 @@ proof fn others_open_the_rest(door: Door, dial: Int, rest: Door, counts: [Int]) 
   require is_without(rest, door, dial), counts.size == door.buttons.size
   require sets_others(door, dial, counts)
   claim rest.left_by(counts, counts.size) == rest.goal()
-
-  prove every at, each in rest.dials { rest.left_by(counts, counts.size)[at] == each.goal } by {
-    turned_further(door, rest, 0, 0, counts, counts.size, at)
-    prove at == dial or door.left_by(counts, counts.size)[at] == each.goal
-  }
 }
 
 proof fn rest_is_impossible(door: Door, dial: Int, rest: Door) {
@@ -215,10 +199,7 @@ proof fn rest_is_impossible(door: Door, dial: Int, rest: Door) {
 
   prove every play: Play { not sets_others(door, dial, door.tally(play.presses)) } by {
     others_open_the_rest(door, dial, rest, door.tally(play.presses))
-    prove rest.tally(play.presses) == door.tally(play.presses)
     replay_by_tally(rest, play.presses)
-    prove rest.position_after(play.presses) == rest.goal()
-    prove rest.is_opened_by(play.presses)
   }
 }
 
@@ -233,7 +214,6 @@ proof fn first_is_a_way(rest: Door, first: [Integer]) {
   play = Play { presses: presses_for(values(first)) }
   can_be_pressed(rest, values(first))
   prove follows(play.presses, first)
-  prove rest.position_after(play.presses) == rest.goal()
 }
 
 proof fn line_moves_in_strides(span: Span, turns: Int, presses: Int, step: Int, stride: Int) {
@@ -286,13 +266,7 @@ proof fn idle_moves_in_strides(
   times = idle.times_in(counts, line)
   line_comes_out(idle, counts, line, rest)
   idle_moves_in_strides(idle, door, button, dial, step, stride, rest, line + 1)
-  prove own.size == counts.size
   turns_add_up(door, counts, rest, times, own, counts.size, dial)
-  by_rest = turned_after(door, button, dial, step, rest)
-  by_own = turned_after(door, button, dial, step, own)
-  prove counts[button] == rest[button] + times * own[button]
-  prove turned_after(door, button, dial, step, counts) == by_rest + times * by_own
-  numbers.multiples_add_up(by_rest, times, by_own, stride)
 }
 
 proof fn strides_miss(
@@ -320,6 +294,8 @@ proof fn strides_miss(
   rest = ways.idle.door
   first = values(ways.first)
   size = first.size
+
+  // Each idle line moves the dial by whole strides, because both of the span's pairs do.
   prove every line, counts in ways.idle.basis {
     turned_after(door, button, dial, step, values(counts)).floor_mod(stride) == 0
   } by {
@@ -334,7 +310,6 @@ proof fn strides_miss(
       rest.turned_by(extra, size, at).floor_mod(each.size) == 0
     } by {
       turns_add_up(rest, counts, first, 1, extra, size, at)
-      prove rest.left_by(counts, size)[at] == rest.left_by(first, size)[at]
       numbers.remainder_is_kept(
         each.start + rest.turned_by(first, size, at),
         rest.turned_by(extra, size, at),
@@ -347,8 +322,6 @@ proof fn strides_miss(
     by_extra = turned_after(door, button, dial, step, extra)
     prove turned_after(door, button, dial, step, counts) == by_first + by_extra
     laps = (door.dials[dial].start + by_first + by_extra).floor_div(door.dials[dial].size)
-    prove door.dials[dial].goal - door.dials[dial].start - by_first
-      == by_extra + (-laps) * door.dials[dial].size
     numbers.multiples_add_up(by_extra, -laps, door.dials[dial].size, stride)
   }
 }
@@ -363,14 +336,5 @@ proof fn half_a_lap_is_enough(door: Door, button: Int, dial: Int, limit: Int) {
     laps = (step + size / 2).floor_div(size)
     short = step - laps * size
     prove misses(door, button, dial, short)
-    prove every play: Play { not hits(door, button, dial, step, door.tally(play.presses)) } by {
-      counts = door.tally(play.presses)
-      prove not hits(door, button, dial, short, counts)
-      numbers.multiple_is_ignored(
-        door.dials[dial].start + turned_after(door, button, dial, short, counts),
-        laps * (counts.get(button) else 0),
-        size,
-      )
-    }
   }
 }

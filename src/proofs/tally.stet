@@ -27,13 +27,6 @@ pub spec fn Door.is_idle(self, counts: [Int]) -> Bool {
 
 pub proof fn idle_is_back_at_start(door: Door, counts: [Int]) {
   claim door.is_idle(counts) == (door.left_by(counts, door.buttons.size) == door.start())
-
-  prove every at, dial in door.dials {
-    (door.turned_by(counts, door.buttons.size, at).floor_mod(dial.size) == 0)
-      == (door.left_by(counts, door.buttons.size)[at] == dial.start)
-  } by {
-    numbers.remainder_is_kept(dial.start, door.turned_by(counts, door.buttons.size, at), dial.size)
-  }
 }
 
 proof fn tally_turns_as_far(door: Door, presses: [Int], done: Int, dial: Int) {
@@ -97,8 +90,6 @@ pub proof fn can_be_pressed(door: Door, counts: [Int]) {
   } by {
     count_presses_for(counts, button)
   }
-
-  prove door.tally(presses_for(counts)) == counts
 
   replay_by_tally(door, presses_for(counts))
 }
