@@ -16,6 +16,7 @@
 4. Every combination that's said to change nothing changes nothing, and none is left out.
 5. The share of positions that can be reached is exact.
 6. A suggested wiring change really makes the door open.
+7. A change to one wire is only called the smallest when no change of fewer steps would do.
 
 ## Other rules
 - A door needs a dial and a button. A dial may have one position, and a button may turn nothing.
@@ -25,7 +26,9 @@
   shown. Another total may have fewer still.
 - A change to one wire is looked for up to 1,000 steps either way. Ties go to the earliest dial,
   then the earliest button, then forward.
-- Failing that, one of the first 32 buttons is rewired so that a single press of it finishes the
-  door. That always works, but isn't called the smallest change.
+- Steps are counted round the dial, and a changed turn is written without whole laps. So +13 on a
+  dial of 4 becomes +2 after one step forward.
+- If one wire won't do, one of the first 32 buttons is rewired so that a single press of it finishes
+  the door. That always works, but isn't called the smallest change.
 - For an impossible door, the share and the combinations are those of the door before its rescue,
   and the exit code is 1 even though the rescue opens it.

@@ -67,28 +67,48 @@ Sizes and turns go up to 2^63 - 1, and counts have no limit. A door with 100 dia
 takes a few seconds at most, unless its dials are huge, and one with 500 of each up to a minute.
 
 ## What's proved and what's tested
-These are **checked on every run**, before anything is printed. Each check is **proved** to be
-enough for any door, against a definition that presses one button at a time. If one failed, the
-program would crash and not answer.
+The solver isn't proved. Instead its answers are **checked on every run**, before anything is
+printed, and each check is **proved** to be enough for any door and any number of presses, against a
+definition that presses one button at a time. If a check failed, the program would crash and not
+answer. So if there's a report, this is true of the figures that it was written from:
 
 - Replaying a solution, in any order, leaves every dial on its goal.
 - If a door is called impossible, no presses open it. Its total has the same remainder after any
   presses as at the start, and a different one at the goal.
 - If a solution is called shortest, nothing opens the door in fewer presses. Otherwise nothing
   opens it in fewer than the length that the report gives as a bound.
+- The share is exact: just that many different positions can be reached, out of that many.
+- Each full cycle changes nothing, and nor does each combination that's listed after them.
+- None is left out: full cycles aside, any presses that change nothing are a sum of the listed
+  ones. The number of them is exact too.
 - A rescued door opens, with the same dials, starts and goals, and only one button changed.
-- Each combination that's listed after the full cycles changes nothing.
+- If the report says that no smaller change to one wire would do, one wire was changed and none
+  would. Nor would one of the same size that comes first by the ties in NOTES.md. If it doesn't say
+  so, no change of up to 1,000 steps to one wire would do.
 
-These are **only tested**, mostly against a model that tries every press on small doors:
+The proofs begin with the door that was read from the file, and **stop at the wording**. It's proved
+that the solution, total, share, combinations and rescue that are handed over to be worded have
+passed their checks, for that door or its rewiring. It's proved that "That's the shortest" and "No
+smaller change" are only picked when they're true, and that a count is written with the right
+digits. Putting those pieces together into lines and tables is only tested.
 
-- The solver's answers pass those checks, and the search finishes on small doors.
-- The full cycles and the share of positions are right, and no combination that changes nothing is
-  left out or miscounted.
-- No smaller change to one wire would do, when the report says so.
-- A solution that isn't called shortest is still short. That's a best effort.
-- Reading the file, and putting the results into words.
+These are **only tested**:
+
+- The solver's answers pass the checks, so the program doesn't crash. The drawn doors have up to 20
+  dials and 20 buttons, or up to 4 with sizes and turns at and near the largest. A script runs a few
+  fixed doors of up to 400 dials, and two with 100 dials of the largest size.
+- The printed report says what was found. Tests read drawn doors' reports back, replay the presses,
+  work the tables out again and paste the new button line into the file. On small doors they compare
+  "That's the shortest" with a player who tries everything.
+- Reading the file, the options and the exit codes.
+- A full cycle is the fewest presses of that button that change nothing.
+- The search finishes on small doors. A solution that isn't called shortest is still short, but
+  that's a best effort.
+- Which total is shown, and which button is picked when one wire isn't enough.
 
 ## The code
 src/door.stet says what presses do, and src/diagonal.stet solves the equations. src/verdict.stet
-puts each answer through its check, which is in door.stet, totals.stet or plan.stet. The lemmas are
-in src/proofs/.
+puts each answer through its check, which is in door.stet, totals.stet or plan.stet. src/idle.stet
+checks the combinations and counts the positions, and src/one_wire.stet rules out smaller changes.
+The lemmas are in src/proofs/. The tests' models are src/model.tests, which tries every press, and
+src/large_model.tests, which does plain arithmetic.
