@@ -7,6 +7,7 @@ import ./door { Door }
 import ./door_file { signed }
 import ./idle { Idle }
 import ./numbers { whole }
+import ./one_wire
 import ./share { Share }
 import ./totals { Total }
 import ./verdict { Rescue, Solution }
@@ -133,7 +134,7 @@ pub fn rescue(door: Door, found: Rescue) -> Text {
 
 fn assurance(door: Door, found: Rescue) -> Str {
   proved require found.rescues(door)
-  claim result.is_empty() or found.is_smallest_for(door)
+  claim if result.is_empty() { one_wire.is_not_enough(door) } else { found.is_smallest_for(door) }
 
   if found.rewiring.is_smallest { is_smallest } else { "" }
 }

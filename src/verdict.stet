@@ -89,7 +89,7 @@ pub spec fn Rescue.rescues(self, door: Door) -> Bool {
     and (every other in 0..door.buttons.size {
       other == @rewiring.button or @door.buttons[other] == door.buttons[other]
     })
-    and (not @rewiring.is_smallest or @is_smallest_for(door))
+    and if @rewiring.is_smallest { @is_smallest_for(door) } else { one_wire.is_not_enough(door) }
 }
 
 // The door has to be impossible, and to have a button.
