@@ -76,6 +76,25 @@ expect_text "  d0 + d1 + d2 + "
 expect_text "To rescue it, rewire b0"
 expect_text "No smaller change to one wire would do"
 
+# 300 dials, and 295 buttons that each turn nearly all of them. No one wire can rescue it. This takes
+# seconds, but minutes if the equations are solved again for each dial in turn.
+awk 'function draw() { seed = seed * 48271 % 2147483647; return seed % 13 }
+BEGIN {
+  seed = 1
+  for (i = 0; i < 300; i++) print "dial d" i " size 13 start 0 goal " draw()
+  for (j = 0; j < 295; j++) {
+    line = "button b" j
+    for (i = 0; i < 300; i++) line = line " d" i "+" draw()
+    print line
+  }
+}' > door
+began=$(date +%s)
+expect_exit 1 door
+took=$(($(date +%s) - began))
+[ "$took" -le 60 ] || { echo "the rescue took $took seconds, which is over a minute"; exit 1; }
+expect_text "1 position in 371,293 can be reached"
+expect_text "The rewired door opens"
+
 # This one is too large for the default search, which has to stop by itself and say so.
 cat > door <<'END'
 dial wheel size 1000000000 start 0 goal 700000000
