@@ -5,7 +5,7 @@
 import big { Integer }
 import ./door { Counts, Door }
 import ./equations { Equations }
-import ./numbers { bezout, divides, gcd, quotient, whole }
+import ./numbers { bezout, divides, gcd, modulo, quotient, whole }
 import ./totals { Total }
 import ./vectors { Step, Vector }
 
@@ -113,6 +113,18 @@ pub fn Diagonal.solve(self, start: [Int], goal: [Int]) -> Outcome {
 
 // How often a combination has to be repeated to bring its total back to where it was.
 fn Diagonal.period(self, at: Size) -> Integer { quotient(@modulus, gcd(@entry(at), @modulus)) }
+
+// Totals that no button alters, all by one modulus. Their multiples add up to every other such
+// total.
+pub fn Diagonal.steady_totals(self) -> List<Total> {
+  totals = List.filled_by(@weights.size, at => {
+    period = @period(at)
+    weights = @weights[at].map(weight => modulo(weight.mul(period), @modulus))
+    Total { weights, modulus: copy @modulus }
+  })
+
+  totals.filter(total => total.weights.any(weight => not weight.is_zero()))
+}
 
 // With the buttons' cycles, these add up to all the combinations that change nothing.
 pub fn Diagonal.idle_combinations(self) -> List<Counts> {

@@ -70,11 +70,11 @@ pub spec fn is_not_enough(door: Door) -> Bool {
   }
 }
 
-// `obstacles` are the totals that show the door to be impossible.
-pub fn first_change(door: Door, obstacles: [Total]) -> Change? {
+// The door has to be impossible.
+pub fn first_change(door: Door, diagonal: Diagonal) -> Change? {
   claim if result is some(change) { change.is_first(door) } else { is_not_enough(door) }
 
-  left_out = dials_left_out(door, obstacles)
+  left_out = dials_left_out(door, diagonal)
   var best: Change? = none, limit = most_steps
   for dial in 0..door.dials.size {
     // Every change to an earlier dial that would come before `best` has been ruled out.
@@ -82,7 +82,7 @@ pub fn first_change(door: Door, obstacles: [Total]) -> Change? {
 
     if limit == 0 { break }
     if left_out[dial] { continue }
-    ways = Ways.ignoring(door, dial) else continue
+    ways = Ways.ignoring(door, dial)
     for button in 0..door.buttons.size {
       invariant is_best_so_far(door, best, limit, dial, button)
 
@@ -97,27 +97,51 @@ pub fn first_change(door: Door, obstacles: [Total]) -> Change? {
 }
 
 // For each dial, whether a total leaves it out, and so would still be in the way if it was rewired.
-fn dials_left_out(door: Door, obstacles: [Total]) -> List<Bool> {
-  claim result.size == door.dials.size
-  claim every dial, is_left_out in result {
-    if is_left_out { others_miss(door, dial) }
-  }
+fn dials_left_out(door: Door, diagonal: Diagonal) -> List<Bool> {
+  claim are_left_out(door, result)
 
+  :blocked(obstacles) = diagonal.solve(door.start(), door.goal()) else panic("the door opens")
   var left_out = List.filled(door.dials.size, false)
-  for total in obstacles {
-    var is_checked = false
-    for dial in 0..door.dials.size {
-      invariant if is_checked { total.fits(door) and total.blocks(door) }
+  for total in obstacles { leave_out(edit left_out, door, total) }
 
-      if left_out[dial] or not divides(total.modulus, total.weights[dial]) { continue }
-      if not is_checked and not total.shows_impossible(door) { panic("a total is no obstacle") }
-      is_checked = true
-      proof total_stays_in_the_way(door, dial, total)
-      left_out[dial] = true
+  // Those usually cover most dials. Each of the rest needs a total that's made for it.
+  steady = diagonal.steady_totals()
+  for dial in 0..door.dials.size {
+    if not left_out[dial] and obstacle_without(door, dial, steady) is some(total) {
+      leave_out(edit left_out, door, total)
     }
   }
 
   left_out
+}
+
+// Marks the dials that make no difference to an obstacle's remainder.
+fn leave_out(edit left_out: List<Bool>, door: Door, obstacle: Total) {
+  proved require are_left_out(door, left_out)
+  claim are_left_out(door, left_out)
+
+  var is_checked = false
+  for dial in 0..door.dials.size {
+    invariant if is_checked { obstacle.fits(door) and obstacle.blocks(door) }
+
+    if left_out[dial] or not divides(obstacle.modulus, obstacle.weights[dial]) { continue }
+    if not is_checked and not obstacle.shows_impossible(door) { panic("a total is no obstacle") }
+    is_checked = true
+    proof total_stays_in_the_way(door, dial, obstacle)
+    left_out[dial] = true
+  }
+}
+
+// Looks for a sum of the steady totals in which the dial's weights cancel, and whose remainder is
+// different at the goal. There's one just if the other dials can't all be put on their goals.
+fn obstacle_without(door: Door, dial: Size, steady: [Total]) -> Total? {
+  modulus = steady[0].modulus
+  to_goal = door.dials.map(each => each.goal - each.start)
+  rows: List<List<Integer>> =
+    steady.map(total => [total.weights[dial], total.at(to_goal)] + total.weights)
+
+  sum = echelon.pivots(rows, List.filled(rows[0].size, modulus), 2)[1]
+  if divides(modulus, sum[1]) { none } else { Total { weights: copy sum[2..], modulus } }
 }
 
 // All the ways to put every dial but one on its goal: `first`, plus any sum of the lines of `idle`.
@@ -130,8 +154,9 @@ type Ways {
   idle_turns: List<Integer>,
 }
 
-fn Ways.ignoring(door: Door, dial: Size) -> Ways? {
-  claim if result is some(ways) { ways.are_for(door, dial) } else { others_miss(door, dial) }
+// This solves the door again, so it's slow. The dial can't be one that a total leaves out.
+fn Ways.ignoring(door: Door, dial: Size) -> Ways {
+  claim result.are_for(door, dial)
 
   // A dial with one position is always on its goal.
   var dials = door.dials
@@ -139,20 +164,12 @@ fn Ways.ignoring(door: Door, dial: Size) -> Ways? {
   rest = Door { dials, buttons: door.buttons }
 
   diagonal = Diagonal.of(rest)
-  match diagonal.solve(rest.start(), rest.goal()) {
-    :blocked(obstacles) => {
-      if not obstacles[0].shows_impossible(rest) { panic("a total is no obstacle") }
-      proof rest_is_impossible(door, dial, rest)
-      none
-    }
-    :solved(first) => {
-      if not rest.leads_to(first, rest.goal()) { panic("the other dials miss their goals") }
-      proof first_is_a_way(rest, first)
-      idle = Idle.of(rest, diagonal)
-      idle_turns = idle.basis.map(counts => how_far(door, counts, dial))
-      Ways { first, idle, first_turns: how_far(door, first, dial), idle_turns }
-    }
-  }
+  :solved(first) = diagonal.solve(rest.start(), rest.goal()) else panic("a total leaves it out")
+  if not rest.leads_to(first, rest.goal()) { panic("the other dials miss their goals") }
+  proof first_is_a_way(rest, first)
+  idle = Idle.of(rest, diagonal)
+  idle_turns = idle.basis.map(counts => how_far(door, counts, dial))
+  Ways { first, idle, first_turns: how_far(door, first, dial), idle_turns }
 }
 
 fn how_far(door: Door, counts: [Integer], dial: Size) -> Integer {

@@ -4,8 +4,8 @@ import ./model
 // Any dial that isn't left out costs as much again as solving the door did.
 test "a dial is left out just when the others can't all be put on their goals" (seed: u64) {
   for door in [model.small_door(seed), tight_door(seed), crowded_door(seed), huge_door(seed)] {
-    :blocked(obstacles) = Diagonal.of(door).solve(door.start(), door.goal()) else continue
-    for dial, is_left_out in dials_left_out(door, obstacles) {
+    if has_solution(door) { continue }
+    for dial, is_left_out in dials_left_out(door, Diagonal.of(door)) {
       var dials = door.dials
       dials[dial] = Dial { name: "ignored", size: 1, start: 0, goal: 0 }
       expect is_left_out == not has_solution(Door { dials, buttons: door.buttons })

@@ -27,8 +27,7 @@ pub fn propose(door: Door, diagonal: Diagonal) -> Rewiring {
 
   claim if not result.is_smallest { one_wire.is_not_enough(door) }
 
-  :blocked(obstacles) = diagonal.solve(door.start(), door.goal()) else panic("the door opens")
-  change = one_wire.first_change(door, obstacles) else return several_wires(door)
+  change = one_wire.first_change(door, diagonal) else return several_wires(door)
   steps = List.filled_by(door.dials.size, at => if at == change.dial { change.step } else { 0 })
   Rewiring { button: change.button, steps, is_smallest: true }
 }

@@ -12,6 +12,12 @@ spec fn others_miss(door: Door, dial: Int) -> Bool {
   every play: Play { not sets_others(door, dial, door.tally(play.presses)) }
 }
 
+spec fn are_left_out(door: Door, marks: [Bool]) -> Bool {
+  marks.size == door.dials.size and every dial, is_marked in marks {
+    if is_marked { others_miss(door, dial) }
+  }
+}
+
 // How far the counts turn the dial once its wire is changed.
 spec fn turned_after(door: Door, button: Int, dial: Int, step: Int, counts: [Int]) -> Int {
   door.turned_by(counts, door.buttons.size, dial) + step * (counts.get(button) else 0)
@@ -191,16 +197,6 @@ proof fn others_open_the_rest(door: Door, dial: Int, rest: Door, counts: [Int]) 
   require is_without(rest, door, dial), counts.size == door.buttons.size
   require sets_others(door, dial, counts)
   claim rest.left_by(counts, counts.size) == rest.goal()
-}
-
-proof fn rest_is_impossible(door: Door, dial: Int, rest: Door) {
-  require is_without(rest, door, dial), every play: Play { not rest.is_opened_by(play.presses) }
-  claim others_miss(door, dial)
-
-  prove every play: Play { not sets_others(door, dial, door.tally(play.presses)) } by {
-    others_open_the_rest(door, dial, rest, door.tally(play.presses))
-    replay_by_tally(rest, play.presses)
-  }
 }
 
 proof fn first_is_a_way(rest: Door, first: [Integer]) {
