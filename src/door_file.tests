@@ -42,6 +42,23 @@ test "refuses a wrong button" {
   expect refusal("{sun}button red\nbutton red") == "3: there's already a button red"
 }
 
+test "a button whose name was forgotten is refused, even if it turns backward" {
+  expect refusal("{sun}button sun-1")
+    == "2: `sun-1` can't be a button's name, since it reads as a turn of sun"
+
+  // Other hyphens are fine.
+  expect refusal("{sun}button {each("red-1", "sun-back", "sun-1-2", "-1", "sun")} sun-1")
+    == "accepted"
+}
+
+test "a no-break space ends a name" {
+  expect parse("{sun}button red\u{a0}sun-1").buttons == [Button { name: "red", turns: [-1] }]
+}
+
+test "a carriage return ends a comment" {
+  expect parse("{sun}button red sun+2 # coarse\rbutton blue sun+1").buttons.size == 2
+}
+
 test "refuses what isn't a door" {
   expect refusal("") == "0: the door has no dials"
   expect refusal(sun) == "0: the door has no buttons"
