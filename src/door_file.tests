@@ -1,3 +1,4 @@
+import random
 import ./model { small_door }
 
 const sun = "dial sun size 4 start 0 goal 1\n"
@@ -78,4 +79,44 @@ test "a button's line reads back as that button" (seed: u64) {
     dial => "dial {dial.name} size {dial.size} start {dial.start} goal {dial.goal}"
   ) + door.buttons.map(button => button_line(door.dials, button))
   expect parse(lines.join("\n")) == door
+}
+
+// The words of each line of a door's file. The dials come first.
+fn words_of(door: Door) -> List<List<Text>> {
+  dials: List<List<Text>> = door.dials.map(dial => [
+    "dial",
+    dial.name,
+    "size",
+    "{dial.size}",
+    "start",
+    "{dial.start}",
+    "goal",
+    "{dial.goal}",
+  ])
+  dials + door.buttons.map(button => button_line(door.dials, button).words().map(word => copy word))
+}
+
+test "a door reads the same with any spaces, line endings and comments" (seed: u64) {
+  spaces = [" ", " ", " ", "  ", "\t", "\u{a0}", "\u{2009}", "\u{202f}", "\u{3000}"]
+  endings = ["\n", "\r\n", "\r", "\n\n"]
+  door = small_door(seed)
+  var rng = random.new(seed), text = ""
+  for words in words_of(door) {
+    for word in words { text.add(word + spaces[rng.below(spaces.size)]) }
+    if rng.below(2) == 0 { text.add("# button red d0+1") }
+    text.add(endings[rng.below(endings.size)])
+  }
+
+  expect parse(text) == door
+}
+
+test "a line that has lost any word but a wire is refused" (seed: u64) {
+  lines = words_of(small_door(seed))
+  for index, words in lines {
+    for lost in 0..if words[0] == "dial" { words.size } else { 2 } {
+      var damaged = copy lines
+      _ = damaged[index].remove(lost)
+      expect refusal(damaged.map(line => line.join(" ")).join("\n")).starts_with("{index + 1}: ")
+    }
+  }
 }
