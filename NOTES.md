@@ -22,6 +22,9 @@
 - A door needs a dial and a button. A dial may have one position, and a button may turn nothing.
 - Lines may come in any order. A name is one word with no `+`, `#` or control character. No two
   dials share a name, and no two buttons do. A button names a dial at most once.
+- Any Unicode space separates words, and a line ends with LF, CR LF or CR.
+- A button's name can't read as a turn of one of the door's dials, as `sun-1` does if there's a dial
+  sun. That's taken as a forgotten name.
 - Of the totals that diagonalizing gives for an impossible door, the one with the fewest dials is
   shown. Another total may have fewer still.
 - A change to one wire is looked for up to 1,000 steps either way. Ties go to the earliest dial,

@@ -2,6 +2,7 @@
 //
 //     dial sun size 4 start 0 goal 1   # a comment
 //     button red sun+1 moon-2
+import unicode
 import ./door { Button, Dial, Door }
 
 // `line` is none for a mistake in the file as a whole.
@@ -48,9 +49,9 @@ pub fn parse(text: Str) -> Door {
 
 fn lines_with_words(text: Str) -> List<Line> {
   var lines = List<Line>()
-  for index, line in text.trim_prefix("\u{feff}").lines() {
+  for index, line in text.replace("\r\n", "\n").replace("\r", "\n").lines() {
     (content, _) = line.cut('#')
-    words = content.words().map(word => copy word)
+    words = unicode.words(content).map(word => copy word)
     if not words.is_empty() { lines.push(Line { number: index + 1, words }) }
   }
 
@@ -72,22 +73,30 @@ fn parse_button(line: Line, dial_indexes: Map<Text, Size>) -> Button {
   [_, name, ..] = line.words else fail line.mistake("expected `button NAME DIAL+N DIAL-N ...`")
   check_name(line, name)
 
+  // A button whose name was forgotten would otherwise lose its first wire.
+  if split_wire(name) is some((dial, turn))
+      and dial_indexes.has(dial)
+      and turn.to_int() is not none {
+    fail line.mistake("`{name}` can't be a button's name, since it reads as a turn of {dial}")
+  }
+
   var turns = List.filled(dial_indexes.size, 0), wired = Set<Text>()
   for wire in line.words[2..] {
-    // A name may have hyphens in it, so the turn begins at the last sign.
-    sign = wire.bytes.find_last_where(byte => byte is '+' | '-') else 0
-    if sign == 0 {
-      fail line.mistake("expected DIAL+N or DIAL-N, but found `{wire}`")
-    }
-
-    dial = wire[..sign]
+    (dial, turn) =
+      split_wire(wire) else fail line.mistake("expected DIAL+N or DIAL-N, but found `{wire}`")
     index = dial_indexes.get(dial) else fail line.mistake("there's no dial {dial}")
     if wired.has(dial) { fail line.mistake("the button turns {dial} twice") }
     wired.add(dial)
-    turns[index] = parse_number(line, "a turn", wire[sign..], -Int.max_value(), Int.max_value())
+    turns[index] = parse_number(line, "a turn", turn, -Int.max_value(), Int.max_value())
   }
 
   Button { name, turns }
+}
+
+// Splits a word such as `top-left-2` into its dial and its turn, which begins at the last sign.
+fn split_wire(word: Str) -> (Str, Str)? {
+  sign = try word.bytes.find_last_where(byte => byte is '+' | '-')
+  if sign == 0 { none } else { (word[..sign], word[sign..]) }
 }
 
 // Refusing a plus catches a button whose name was forgotten, as in `button sun+1 moon+1`.
