@@ -90,18 +90,30 @@ fn Reader.obstacle(edit self) -> Obstacle? {
   found = try @optional_line("It can't be opened. Divide this total of the dials' positions by *:")
   var weights = @door.dials.map(_ => number("0"))
   for term in @line("  *")[0].replace(" - ", " + -").split_text(" + ") {
-    (first, second) = term.trim_prefix("-").cut_text("×")
-    at = @door.dials.find_where(dial => dial.name == (second else first)) else panic("{term}")
-    weight = number(if second is none { "1" } else { first })
-    weights[at] = if term.starts_with("-") {
-      weights[at].sub(weight)
-    } else {
-      weights[at].add(weight)
-    }
+    (weight, name) = read_term(term)
+    at = @door.dials.find_where(dial => dial.name == name) else panic("{term} names no dial")
+    weights[at] = weights[at].add(weight)
   }
 
   _ = @line("No button can alter the remainder, and the goal needs a different one:")
   Obstacle { weights, modulus: number(found[0]), rows: @table(["total", "remainder"]) }
+}
+
+// Reads a term such as "-2×sun" as arithmetic, without knowing what the dials are called.
+fn read_term(term: Str) -> (Integer, Text) {
+  if term.strip_prefix("(dial ") is some(rest) { return (number("1"), rest.trim_suffix(")")) }
+  if term.strip_prefix("-") is some(rest) {
+    (weight, name) = read_term(rest)
+    return (weight.neg(), name)
+  }
+
+  if term.cut_text("×") is (factor, some(rest)) {
+    (weight, name) = read_term(rest)
+    return (weight.mul(number(factor)), name)
+  }
+
+  if term.to_float() is not none { panic("{term} reads as a number") }
+  (number("1"), term)
 }
 
 fn Reader.share(edit self) -> Share {

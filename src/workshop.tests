@@ -1,4 +1,5 @@
 // These tests read a drawn door's report back, and do what it says on the models.
+import random
 import ./door_file
 import ./large_model { count_reachable, count_sums, position_after, product, remainder }
 import ./model { distances, goal_of, ints, replay, start_of, wholes }
@@ -26,6 +27,17 @@ test "the report on a door with many dials is true" (seed: u64) {
 
 test "the report on a door with huge dials and turns is true" (seed: u64) {
   _ = expect_true_report(large_model.huge_door(seed), limit: 200, replays: true)
+}
+
+test "the report is true whatever the dials are called" (seed: u64) {
+  pieces = ["x", "x", "月", "1", "2", "-", "×", ".", ",", "(", ")", "(dial"]
+  var rng = random.new(seed), door = large_model.tight_door(seed), names = Set<Text>()
+  while names.size < door.dials.size {
+    names.add(List.filled_by(1 + rng.below(3), _ => copy pieces[rng.below(pieces.size)]).join(""))
+  }
+
+  for index, name in names.keys() { door.dials[index].name = name }
+  _ = expect_true_report(door, limit: 200, replays: true)
 }
 
 // Returns the door that the report opens, which may be the rewired one, and how it opens it.
