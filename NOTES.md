@@ -27,6 +27,7 @@
   sun. That's taken as a forgotten name.
 - Of the totals that diagonalizing gives for an impossible door, the one with the fewest dials is
   shown. Another total may have fewer still.
+- In a total, a name that doesn't begin with a letter, or that has a `×`, is written as `(dial 2)`.
 - A change to one wire is looked for up to 1,000 steps either way. Ties go to the earliest dial,
   then the earliest button, then forward.
 - Steps are counted round the dial, and a changed turn is written without whole laps. So +13 on a

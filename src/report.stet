@@ -109,10 +109,17 @@ fn formula(door: Door, total: Total) -> Text {
     }
 
     if weight.abs() != whole(1) { text.add("{number(weight.abs())}×") }
-    text.add(door.dials[index].name)
+    text.add(name_in_formula(door.dials[index].name))
   }
 
   text
+}
+
+// A name such as 2, -x or x×2 would read as part of the arithmetic.
+fn name_in_formula(name: Str) -> Text {
+  is_plain =
+    name.chars.first() is some(first) and unicode.is_letter(first) and not name.contains("×")
+  if is_plain { name } else { "(dial {name})" }
 }
 
 pub fn rescue(door: Door, found: Rescue) -> Text {
