@@ -101,8 +101,9 @@ fn check_period(door: Door, button: Size, period: Integer, total: Total) -> Bool
   true
 }
 
+// Whether a player can make these presses, and they leave every dial where it started.
 pub spec fn changes_nothing(door: Door, counts: [Integer]) -> Bool {
-  every play: Play {
+  (every count in counts { count.value() >= 0 }) and every play: Play {
     if follows(play.presses, counts) {
       every dial in 0..door.dials.size { door.replay(play.presses, dial) == door.dials[dial].start }
     }

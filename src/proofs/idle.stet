@@ -39,8 +39,7 @@ spec fn is_sound(door: Door, button: Int, cycle: Integer, counts: [Integer]) -> 
 }
 
 proof fn turns_whole_laps(door: Door, counts: [Integer]) {
-  require counts.size == door.buttons.size, every count in counts { count.value() >= 0 }
-  require changes_nothing(door, counts)
+  require counts.size == door.buttons.size, changes_nothing(door, counts)
   claim door.is_idle(values(counts))
 
   play = Play { presses: presses_for(values(counts)) }
