@@ -113,6 +113,7 @@ pub fn Plan.rules_out_fewer(self, visits: [Map<Position, Visit>], bound: Integer
   }
 
   for level in 0..@stages.size {
+    // Every choice at the earlier stages has been followed.
     invariant every done in 0..level { is_exhausted(self, visits, done, bound.value()) }
 
     if not @check_exhausted(visits, level, bound) { return false }

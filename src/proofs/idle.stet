@@ -84,8 +84,6 @@ proof fn strides_differ(from: Int, stride: Int, period: Int, a: Int, b: Int) {
   require (from + a * stride).floor_mod(stride * period)
     == (from + b * stride).floor_mod(stride * period)
   claim a == b
-
-  numbers.remainder_is_kept(from + a * stride, b * stride - a * stride, stride * period)
 }
 
 proof fn total_tells_apart(door: Door, button: Int, period: Int, total: Total) {
@@ -232,7 +230,6 @@ proof fn cycles_turn_nothing(idle: Idle, counts: [Int], done: Int, dial: Int) {
   if done > 0 {
     last = done - 1
     cycles_turn_nothing(idle, counts, last, dial)
-    line_is_sound(idle, last)
     before = idle.door.turned_by(counts, last, dial)
       - idle.door.turned_by(idle.wrapped(counts), last, dial)
     cycles = counts[last].floor_div(idle.cycle(last))
@@ -355,7 +352,6 @@ pub proof fn line_comes_out(idle: Idle, counts: [Int], line: Int, rest: [Int]) {
   idle_is_back_at_start(idle.door, rest)
   first = Numbers { items: rest }
   second = Numbers { items: zeros }
-  prove every earlier in 0..line { rest[earlier] == 0 }
   prove 0 <= rest[line] < own[line]
   prove are_rivals(idle.door, line, count_in(idle.basis, line, line), first.items, second.items)
 }

@@ -86,7 +86,6 @@ proof fn mixtures_are_enough(idle: Idle, repeats: [Int], button: Int) {
     mixtures_are_enough(idle, repeats[..line], button)
     if idle.is_mixture(line) {
       unused_line_adds_nothing(idle.mixtures_before(line), [idle.basis[line]], earlier, button)
-      prove count_in(mixtures, earlier.size, button) == count_in(idle.basis, line, button)
     } else {
       prove times == 0
     }

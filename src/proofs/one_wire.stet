@@ -222,6 +222,7 @@ proof fn line_moves_in_strides(span: Span, turns: Int, presses: Int, step: Int, 
 
   claim (turns + step * presses).floor_mod(stride) == 0
 
+  // The line is a sum of the span's two pairs, and each of those moves the dial by whole strides.
   sums = turns.floor_div(span.turns)
   spares = (presses - sums * span.presses).floor_div(span.spare_presses)
   prove turns == sums * span.turns

@@ -167,11 +167,9 @@ proof fn button_closes_gap(plan: Plan, level: Int, position: [Int], presses: [In
     here = stage.total.remainder(position)
     rest = earlier.count_of(stage.button) * stride
     if last == stage.button {
-      numbers.reduce_before_adding(here + stride.floor_mod(modulus), rest, modulus)
       numbers.reduce_before_adding(stride, here + rest, modulus)
     } else {
       prove stage.total.remainder(plan.door.buttons[last].turns) == 0
-      prove presses.count_of(stage.button) * stride == rest
     }
   } else {
     nothing_left(plan.door, position, presses)
@@ -199,7 +197,6 @@ proof fn enough_presses(stage: Stage, position: [Int], count: Int) {
   prove gap(stage, position) == added.floor_mod(modulus)
   if count > 0 {
     distance = if gap(stage, position) == 0 { modulus } else { gap(stage, position) }
-    prove 0 < distance <= added
     quotient_bound(distance - 1, stage.stride.value(), count)
   }
 }
