@@ -4,7 +4,18 @@
 - **Can a press be undone?** Taken as no: buttons only go forward, and a solution's length is its
   number of presses. A button that turns a dial backward is written with a minus.
 - **What is a "small wiring change"?** Taken as changing how far one button turns one dial, by as
-  few steps as possible. If that isn't enough, one button is rewired on several dials.
+  few steps as possible. If that isn't enough, one button is rewired on several dials, and that may
+  not be small. Should it look for the fewest wires, at more cost in time?
+  - With ten dials of 7 and one button that's two wires from opening the door in five presses, nine
+    wires are changed.
+  - With three dials of 3,600, goals of 7, 7 and 1,800, and a button that turns each by 1, all three
+    wires are changed. One would do, but by more than 1,000 steps.
+- **How short is a "short solution"?** Taken as the best that a few seconds find, since the shortest
+  is out of reach on large doors. With 100 dials of sizes up to 100, and 100 buttons that each turn
+  them all, a door that opens in 12 presses got 93,088. With 500 of each, one that opens in 3 got
+  about 10^40. Does the studio build such doors, and should the program then work for longer?
+- **Should an impossible door get the simplest total?** Taken as no. With two dials of 4, goals of 0
+  and 1, and a button that turns both by 2, it shows their sum, though the second alone would do.
 - **How are "all" the combinations that change nothing reported?** There are endlessly many, so the
   report gives a few that all the others are built from, and counts the different ones.
 

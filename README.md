@@ -59,12 +59,14 @@ The report then includes:
 
 `--replay` shows where the dials point after each button's presses. `--search N` sets how many
 positions the search for a shortest solution may keep. By default that's a few seconds' worth, and
-about 500 MB. If it runs out, the report gives a short solution and a length that none is below.
+about 500 MB. If it runs out, the report gives the best solution that it could find, and a length
+that none is below. With more than about 50 buttons, that solution can be far longer than it need be.
 
 It exits with 0 if the door opens, 1 if it's impossible, 2 for wrong input and 3 if output was lost.
 
 Sizes and turns go up to 2^63 - 1, and counts have no limit. A door with 100 dials and 100 buttons
-takes a few seconds at most, unless its dials are huge, and one with 500 of each up to a minute.
+takes a few seconds if its sizes are up to 10,000, and one with 500 of each takes up to about a minute
+if they're up to 100. With larger sizes, such doors can take many minutes.
 
 ## What's proved and what's tested
 The solver isn't proved. Instead its answers are **checked on every run**, before anything is
@@ -102,9 +104,9 @@ These are **only tested**:
   "That's the shortest" with a player who tries everything.
 - Reading the file, the options and the exit codes.
 - A full cycle is the fewest presses of that button that change nothing.
-- The search finishes on small doors. A solution that isn't called shortest is still short, but
-  that's a best effort.
-- Which total is shown, and which button is picked when one wire isn't enough.
+- The search finishes on small doors. A solution that isn't called shortest is a best effort.
+- Which total is shown, and which button is picked when one wire isn't enough. A simpler total, or a
+  rescue with fewer wires, may exist.
 
 ## The code
 src/door.stet says what presses do, and src/diagonal.stet solves the equations. src/verdict.stet
