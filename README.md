@@ -60,13 +60,13 @@ The report then includes:
 `--replay` shows where the dials point after each button's presses. `--search N` sets how many
 positions the search for a shortest solution may keep. By default that's a few seconds' worth, and
 about 500 MB. If it runs out, the report gives the best solution that it could find, and a length
-that none is below. With more than about 50 buttons, that solution can be far longer than it need be.
+that none is below. On a door with dozens of buttons, that can be far longer than the shortest.
 
 It exits with 0 if the door opens, 1 if it's impossible, 2 for wrong input and 3 if output was lost.
 
 Sizes and turns go up to 2^63 - 1, and counts have no limit. A door with 100 dials and 100 buttons
-takes a few seconds if its sizes are up to 10,000, and one with 500 of each takes up to about a minute
-if they're up to 100. With larger sizes, such doors can take many minutes.
+takes up to about 10 seconds if its sizes are up to 10,000, and one with 500 of each about a minute
+if they're up to 100. With larger sizes, such doors can take minutes or longer.
 
 ## What's proved and what's tested
 The solver isn't proved. Instead its answers are **checked on every run**, before anything is

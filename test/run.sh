@@ -76,8 +76,8 @@ expect_text "  d0 + d1 + d2 + "
 expect_text "To rescue it, rewire b0"
 expect_text "No smaller change to one wire would do"
 
-# 300 dials, and 295 buttons that each turn nearly all of them. No one wire can rescue it. This takes
-# seconds, but minutes if the equations are solved again for each dial in turn.
+# 300 dials, and 295 buttons that each turn nearly all of them. No one wire can rescue it. This
+# takes seconds, but minutes if the equations are solved again for each dial in turn.
 awk 'function draw() { seed = seed * 48271 % 2147483647; return seed % 13 }
 BEGIN {
   seed = 1
