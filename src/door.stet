@@ -32,6 +32,11 @@ pub fn Door.goal(self) -> Position {
   @dials.map(dial => dial.goal)
 }
 
+// A studio door is small enough for every set of its dials to be tried.
+pub fn Door.is_studio(self) -> Bool {
+  @dials.size <= 12 and @buttons.size <= 16 and @dials.all(dial => dial.size <= 60)
+}
+
 // For each button, the fewest presses of it alone that bring every dial back to where it was.
 pub fn Door.cycles(self) -> List<Integer> {
   @buttons.map(button => {

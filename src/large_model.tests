@@ -41,6 +41,24 @@ pub fn tight_door(seed: u64) -> Door {
   door_with(edit rng, sizes, 1 + rng.below(sizes.size - 1))
 }
 
+// From 3 to `most_dials` dials whose sizes share factors, and a few buttons with many turns that
+// share them too. Most are impossible in several ways at once.
+pub fn studio_door(seed: u64, most_dials: Int, sizes: [Int]) -> Door {
+  var rng = random.new(seed)
+  kinds = List.filled_by(1 + rng.below(3), _ => pick(edit rng, sizes))
+  dials = List.filled_by(3 + rng.below(most_dials - 2), index => {
+    size = pick(edit rng, kinds)
+    Dial { name: "d{index}", size, start: rng.below(size), goal: rng.below(size) }
+  })
+
+  buttons = List.filled_by(1 + rng.below(dials.size), index => {
+    factor = pick(edit rng, [1, 1, 1, 2, 3])
+    Button { name: "b{index}", turns: dials.map(_ => factor * (rng.below(121) - 60)) }
+  })
+
+  Door { dials, buttons }
+}
+
 fn pick(edit rng: Rng, choices: [Int]) -> Int { choices[rng.below(choices.size)] }
 
 // The goal is anywhere, or a few presses away, or else near there, which a small change can rescue.
@@ -141,4 +159,21 @@ pub fn has_solution(door: Door) -> Bool {
 // A button's cycle is the number of positions that it reaches alone.
 pub fn cycles_of(door: Door) -> List<Integer> {
   door.buttons.map(button => count_reachable(Door { ..door, buttons: [button] }))
+}
+
+// Every set of a door's dials, with the smallest first, and those of one size as in a dictionary.
+pub fn sets_of_dials(door: Door) -> List<List<Int>> {
+  var sets: List<List<Int>> = [[]]
+  for dial in 0..door.dials.size { sets = sets + sets.map(set => set + [dial]) }
+  sets.sorted().sorted_by(set => set.size)
+}
+
+// The first of the smallest sets of dials that can't all be put on their goals.
+pub fn fewest_blocked_dials(door: Door) -> List<Int>? {
+  for set in sets_of_dials(door) {
+    buttons = door.buttons.map(each => Button { ..each, turns: set.map(at => each.turns[at]) })
+    if not has_solution(Door { dials: set.map(at => door.dials[at]), buttons }) { return set }
+  }
+
+  none
 }

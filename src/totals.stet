@@ -64,6 +64,22 @@ pub spec fn Total.blocks(self, door: Door) -> Bool {
   }) and @remainder(door.goal()) != @remainder(door.start())
 }
 
+// How many dials the total is written with.
+pub fn Total.dial_count(self) -> Size {
+  claim result == @weights.count(weight => weight.value() != 0)
+
+  @weights.count(weight => not weight.is_zero())
+}
+
+// Whether every total that shows the door to be impossible has at least this many dials.
+pub spec fn totals_need(door: Door, dials: Int) -> Bool {
+  every total: Total {
+    if total.weights.size == door.dials.size and total.blocks(door) {
+      total.weights.count(weight => weight.value() != 0) >= dials
+    }
+  }
+}
+
 pub fn Total.shows_impossible(self, door: Door) -> Bool {
   claim if result { @fits(door) and @blocks(door) }
   claim if result {

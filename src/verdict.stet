@@ -9,7 +9,7 @@ import ./one_wire { Change }
 import ./rewire { Rewiring }
 import ./search
 import ./shorten
-import ./totals { Total }
+import ./totals { Total, totals_need }
 
 // No solution has fewer than `at_least` presses.
 pub data Solution { counts: Counts, at_least: Integer }
@@ -55,6 +55,11 @@ pub fn decide(door: Door, diagonal: Diagonal, search_limit: Int) -> Verdict {
   claim if result is :impossible(total) { total.blocks(door) }
   claim if result is :impossible(_) {
     every play: Play { not door.is_opened_by(play.presses) }
+  }
+
+  // A studio door is never explained with more dials than it needs.
+  claim if result is :impossible(total) and door.is_studio() {
+    totals_need(door, total.dial_count())
   }
 
   match diagonal.solve(door.start(), door.goal()) {

@@ -1,4 +1,4 @@
-import ./large_model { crowded_door, has_solution, huge_door, position_after }
+import ./large_model { crowded_door, has_solution, huge_door, position_after, studio_door }
 import ./model { distances, door_of, goal_of, ints, replay, small_door, start_of }
 
 fn verdict_on(door: Door, limit: Int = 100_000) -> Verdict {
@@ -42,6 +42,28 @@ test "an explanation has few dials and small numbers" {
   expect explanation([(12, 1), (12, 3)], [[1, 1]]) == "[1, -1] by 3"
   expect explanation([(4, 1), (6, 2), (5, 1)], [[1, 1, 0]]) == "[0, 0, 1] by 5"
   expect explanation([(1009, 1), (1013, 1)], [[0, 0]]) == "[1, 0] by 1009"
+}
+
+fn dials_of(total: Total) -> List<Int> {
+  List.filled_by(total.weights.size, dial => dial).filter(dial => not total.weights[dial].is_zero())
+}
+
+// The total that any door gets, without a search for fewer dials.
+fn first_total(door: Door) -> Total {
+  :blocked(obstacles) = Diagonal.of(door).solve(door.start(), door.goal()) else panic("it opens")
+  explain.simplest(door, obstacles)
+}
+
+test "a studio door's total has the earliest of the fewest dials, or stays as it is" (seed: u64) {
+  for door in [small_door(seed), studio_door(seed, 7, [2, 4, 6, 7, 8, 9, 12, 32, 45, 59, 60])] {
+    fewest = large_model.fewest_blocked_dials(door) else continue
+    :impossible(total) = verdict_on(door) else panic("the door opens")
+    if dials_of(first_total(door)).size == fewest.size {
+      expect total == first_total(door)
+    } else {
+      expect dials_of(total) == fewest
+    }
+  }
 }
 
 test "a search that's cut short claims no more than it has shown" (seed: u64) {
