@@ -14,8 +14,6 @@
   is out of reach on large doors. With 100 dials of sizes up to 100, and 100 buttons that each turn
   them all, a door that opens in 12 presses got 93,088. With 500 of each, one that opens in 3 got
   about 10^40. Does the studio build such doors, and should the program then work for longer?
-- **Should an impossible door get the simplest total?** Taken as no. With two dials of 4, goals of 0
-  and 1, and a button that turns both by 2, it shows their sum, though the second alone would do.
 - **How are "all" the combinations that change nothing reported?** There are endlessly many, so the
   report gives a few that all the others are built from, and counts the different ones.
 
@@ -28,6 +26,8 @@
 5. The share of positions that can be reached is exact.
 6. A suggested wiring change really makes the door open.
 7. A change to one wire is only called the smallest when no change of fewer steps would do.
+8. A studio door is never explained with more dials than it needs. A studio door has at most 12
+   dials and 16 buttons, and no dial of more than 60 positions.
 
 ## Other rules
 - A door needs a dial and a button. A dial may have one position, and a button may turn nothing.
@@ -37,7 +37,9 @@
 - A button's name can't read as a turn of one of the door's dials, as `sun-1` does if there's a dial
   sun. That's taken as a forgotten name.
 - Of the totals that diagonalizing gives for an impossible door, the one with the fewest dials is
-  shown. Another total may have fewer still.
+  shown. On a larger door than a studio door, another total may have fewer still.
+- If a studio door has a total with fewer dials than that one, the fewest are shown. Ties go to the
+  earliest dials, compared in file order as in a dictionary.
 - In a total, a name that doesn't begin with a letter, or that has a `×`, is written as `(dial 2)`.
 - A change to one wire is looked for up to 1,000 steps either way. Ties go to the earliest dial,
   then the earliest button, then forward.

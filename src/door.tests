@@ -20,3 +20,10 @@ test "the largest dials, turns and counts don't overflow" {
   expect door.press([largest - 1], 0, whole(largest - 1)) == [largest - 2]
   expect door.press([5], 0, whole(largest).pow(3).add_int(2)) == [7]
 }
+
+test "a studio door has at most 12 dials, 16 buttons and 60 positions on a dial" {
+  (dials, buttons, size) = each((12, 16, 60), (13, 16, 60), (12, 17, 60), (12, 16, 61))
+  turns = List.filled(buttons, List.filled(dials, 100))
+  door = door_of(List.filled(dials - 1, (60, 0)) + [(size, 0)], turns)
+  expect door.is_studio() == ((dials, buttons, size) == (12, 16, 60))
+}

@@ -1,6 +1,8 @@
 // Picks the total that explains an impossible door best, and writes it with small numbers.
 import big { Integer }
-import ./door { Door }
+import ./diagonal { Diagonal }
+import ./dial_sets
+import ./door { Dial, Door }
 import ./numbers { bezout, centered, divides, gcd, is_less, quotient, whole }
 import ./totals { Total }
 
@@ -16,6 +18,45 @@ pub fn simplest(door: Door, obstacles: [Total]) -> Total {
       total.modulus.magnitude.bit_length(),
     )
   ) else panic("an impossible door has an obstacle")
+}
+
+// Keeps `first` if no total has fewer dials. Otherwise this takes the earliest of the smallest sets
+// of dials that have a total. It may try thousands of sets, so it's only for a studio door.
+pub fn with_fewest_dials(door: Door, first: Total) -> Total {
+  // A set with a total still has it when a dial is added, so only the last size is tried in full.
+  var total = first, size = first.dial_count()
+  while size > 0 and first_within(door, size - 1) is some(fewer) {
+    total = fewer
+    size -= 1
+  }
+
+  total
+}
+
+// A total on the first set of `size` dials that can't all be put on their goals.
+fn first_within(door: Door, size: Size) -> Total? {
+  for set in dial_sets.of_size(door.dials.size, size) {
+    if total_within(door, set) is some(total) { return total }
+  }
+
+  none
+}
+
+fn total_within(door: Door, set: [Bool]) -> Total? {
+  // A dial with one position is always on its goal, and has no weight in any total.
+  dials = List.filled_by(door.dials.size, at => {
+    dial = door.dials[at]
+    if set[at] { dial } else { Dial { name: dial.name, size: 1, start: 0, goal: 0 } }
+  })
+
+  rest = Door { dials, buttons: door.buttons }
+  match Diagonal.of(rest).solve(rest.start(), rest.goal()) {
+    :blocked(obstacles) => simplest(door, obstacles)
+    :solved(counts) => {
+      if not rest.leads_to(counts, rest.goal()) { panic("the set's dials miss their goals") }
+      none
+    }
+  }
 }
 
 // A remainder that no button alters is also unaltered by any divisor of its modulus, so this takes

@@ -70,7 +70,8 @@ pub fn decide(door: Door, diagonal: Diagonal, search_limit: Int) -> Verdict {
       :opens(Solution { counts, at_least: findings.at_least })
     }
     :blocked(obstacles) => {
-      total = explain.simplest(door, obstacles)
+      first = explain.simplest(door, obstacles)
+      total = if door.is_studio() { explain.with_fewest_dials(door, first) } else { first }
       if not total.shows_impossible(door) { panic("the total doesn't rule the goal out") }
       :impossible(total)
     }
