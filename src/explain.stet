@@ -1,10 +1,13 @@
 // Picks the total that explains an impossible door best, and writes it with small numbers.
+part proofs/explain
+
 import big { Integer }
+import ./counting { values }
 import ./diagonal { Diagonal }
-import ./dial_sets
-import ./door { Dial, Door }
+import ./dial_sets { DialSet }
+import ./door { Dial, Door, Play, can_be_pressed, follows, presses_for }
 import ./numbers { bezout, centered, divides, gcd, is_less, quotient, whole }
-import ./totals { Total }
+import ./totals { Total, totals_need }
 
 // A modulus is only factored this far. That can leave it larger than it need be, but not wrong.
 const largest_factor_tried = 1000
@@ -23,6 +26,8 @@ pub fn simplest(door: Door, obstacles: [Total]) -> Total {
 // Keeps `first` if no total has fewer dials. Otherwise this takes the earliest of the smallest sets
 // of dials that have a total. It may try thousands of sets, so it's only for a studio door.
 pub fn with_fewest_dials(door: Door, first: Total) -> Total {
+  claim totals_need(door, result.dial_count())
+
   // A set with a total still has it when a dial is added, so only the last size is tried in full.
   var total = first, size = first.dial_count()
   while size > 0 and first_within(door, size - 1) is some(fewer) {
@@ -30,19 +35,27 @@ pub fn with_fewest_dials(door: Door, first: Total) -> Total {
     size -= 1
   }
 
+  if total.dial_count() > size { panic("the total has a dial from outside its set") }
   total
 }
 
 // A total on the first set of `size` dials that can't all be put on their goals.
 fn first_within(door: Door, size: Size) -> Total? {
-  for set in dial_sets.of_size(door.dials.size, size) {
+  claim if result is none { totals_need(door, size + 1) }
+
+  sets = dial_sets.of_size(door.dials.size, size)
+  for set in sets {
     if total_within(door, set) is some(total) { return total }
   }
 
+  proof totals_need_more(door, sets, size)
   none
 }
 
 fn total_within(door: Door, set: [Bool]) -> Total? {
+  require set.size == door.dials.size
+  claim if result is none { can_be_set(door, set) }
+
   // A dial with one position is always on its goal, and has no weight in any total.
   dials = List.filled_by(door.dials.size, at => {
     dial = door.dials[at]
@@ -54,6 +67,7 @@ fn total_within(door: Door, set: [Bool]) -> Total? {
     :blocked(obstacles) => simplest(door, obstacles)
     :solved(counts) => {
       if not rest.leads_to(counts, rest.goal()) { panic("the set's dials miss their goals") }
+      proof solution_sets_them(door, set, rest, counts)
       none
     }
   }
