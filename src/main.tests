@@ -234,3 +234,189 @@ test "a total has two dials where two will do" with scenarios {
     expect run_command("", input: door) == CommandResult { exit_code: 1, stdout: expected }
   })
 }
+
+test "a rescue changes two wires of ten where two will do" with scenarios {
+  door = """
+    dial a size 7 start 0 goal 5
+    dial b size 7 start 0 goal 3
+    dial c size 7 start 0 goal 6
+    dial d size 7 start 0 goal 6
+    dial e size 7 start 0 goal 4
+    dial f size 7 start 0 goal 2
+    dial g size 7 start 0 goal 5
+    dial h size 7 start 0 goal 5
+    dial i size 7 start 0 goal 1
+    dial j size 7 start 0 goal 6
+    button red a+1 b+2 c+3 d+4 e+5 f+6 g+1 h+2 i+3 j+4
+    """
+  expected = """
+    The door has 10 dials and 1 button.
+
+    It can't be opened. Divide this total of the dials' positions by 7:
+      a + 2×c
+    No button can alter the remainder, and the goal needs a different one:
+                     total  remainder
+      at the start       0          0
+      at the goal       17          3
+      pressing red      +7          0
+      a going round     -7          0
+      c going round    -14          0
+
+    1 position in 40,353,607 can be reached (7 of 282,475,249).
+
+    Each button changes nothing after a full cycle:
+      red ×7
+    Only full cycles change nothing.
+
+    To rescue it, rewire red:
+      turn c by +4 instead of +3
+      turn h by +1 instead of +2
+    No change to fewer wires of one button would do. Its line becomes:
+      button red a+1 b+2 c+4 d+4 e+5 f+6 g+1 h+1 i+3 j+4
+
+    The rewired door opens in 5 presses:
+      red ×5
+    That's the shortest: every way with fewer presses has been ruled out.
+
+    """
+  with_tool(() => {
+    expect run_command("", input: door) == CommandResult { exit_code: 1, stdout: expected }
+  })
+}
+
+test "a small door's rescue changes the fewest wires too" with scenarios {
+  door = """
+    dial sun size 8 start 0 goal 1
+    dial moon size 4 start 0 goal 3
+    dial star size 3 start 0 goal 0
+    dial comet size 8 start 0 goal 0
+    button red moon+2 star+1
+    button blue moon+2 comet+2
+    button green sun+2 comet+1
+    """
+  expected = """
+    The door has 4 dials and 3 buttons.
+
+    It can't be opened. Divide this total of the dials' positions by 2:
+      moon
+    No button can alter the remainder, and the goal needs a different one:
+                        total  remainder
+      at the start          0          0
+      at the goal           3          1
+      pressing red         +2          0
+      pressing blue        +2          0
+      pressing green       +0          0
+      moon going round     -4          0
+
+    1 position in 8 can be reached (96 of 768).
+
+    Each button changes nothing after a full cycle:
+      red ×6, blue ×4, green ×8
+    Full cycles aside, 1 combination changes nothing:
+      blue ×2, green ×4
+
+    To rescue it, rewire red:
+      turn sun by +1 instead of 0
+      turn moon by +3 instead of +2
+    No change to fewer wires of one button would do. Its line becomes:
+      button red sun+1 moon+3 star+1
+
+    The rewired door opens in 9 presses:
+      red ×9
+    That's the shortest: every way with fewer presses has been ruled out.
+
+    """
+  with_tool(() => {
+    expect run_command("", input: door) == CommandResult { exit_code: 1, stdout: expected }
+  })
+}
+
+test "a rescue that already has the fewest wires stays, and says so" with scenarios {
+  door = """
+    dial sun size 4 start 0 goal 0
+    dial moon size 4 start 0 goal 1
+    button red sun+2 moon+2
+    """
+  expected = """
+    The door has 2 dials and 1 button.
+
+    It can't be opened. Divide this total of the dials' positions by 2:
+      moon
+    No button can alter the remainder, and the goal needs a different one:
+                        total  remainder
+      at the start          0          0
+      at the goal           1          1
+      pressing red         +2          0
+      moon going round     -4          0
+
+    1 position in 8 can be reached (2 of 16).
+
+    Each button changes nothing after a full cycle:
+      red ×2
+    Only full cycles change nothing.
+
+    To rescue it, rewire red:
+      turn sun by 0 instead of +2
+      turn moon by +1 instead of +2
+    No change to fewer wires of one button would do. Its line becomes:
+      button red moon+1
+
+    The rewired door opens in 1 press:
+      red ×1
+    That's the shortest: every way with fewer presses has been ruled out.
+
+    """
+  with_tool(() => {
+    expect run_command("", input: door) == CommandResult { exit_code: 1, stdout: expected }
+  })
+}
+
+test "twelve dials of 60 are rescued with the fewest wires" with scenarios {
+  door = """
+    dial a size 60 start 0 goal 7
+    dial b size 60 start 0 goal 49
+    dial c size 60 start 0 goal 14
+    dial d size 60 start 0 goal 17
+    dial e size 60 start 0 goal 21
+    dial f size 60 start 0 goal 31
+    dial g size 60 start 0 goal 28
+    dial h size 60 start 0 goal 59
+    dial i size 60 start 0 goal 35
+    dial j size 60 start 0 goal 13
+    dial k size 60 start 0 goal 49
+    dial l size 60 start 0 goal 49
+    button red a+1 b+7 c+2 d+11 e+3 f+13 g+4 h+17 i+5 j+19 k+6 l+8
+    """
+  expected = """
+    The door has 12 dials and 1 button.
+
+    It can't be opened. Divide this total of the dials' positions by 2:
+      k
+    No button can alter the remainder, and the goal needs a different one:
+                     total  remainder
+      at the start       0          0
+      at the goal       49          1
+      pressing red      +6          0
+      k going round    -60          0
+
+    1 position in 36,279,705,600,000,000,000 can be reached (60 of 2,176,782,336,000,000,000,000).
+
+    Each button changes nothing after a full cycle:
+      red ×60
+    Only full cycles change nothing.
+
+    To rescue it, rewire red:
+      turn k by +7 instead of +6
+      turn l by +7 instead of +8
+    No change to fewer wires of one button would do. Its line becomes:
+      button red a+1 b+7 c+2 d+11 e+3 f+13 g+4 h+17 i+5 j+19 k+7 l+7
+
+    The rewired door opens in 7 presses:
+      red ×7
+    That's the shortest: every way with fewer presses has been ruled out.
+
+    """
+  with_tool(() => {
+    expect run_command("", input: door) == CommandResult { exit_code: 1, stdout: expected }
+  })
+}
