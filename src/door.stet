@@ -93,6 +93,15 @@ pub spec fn Door.can_be_opened(self) -> Bool {
   any play: Play { @is_opened_by(play.presses) }
 }
 
+// Whether `rewired` is this door, but for how far one button turns the dials.
+pub spec fn Door.is_rewired_as(self, rewired: Door, button: Int) -> Bool {
+  rewired.dials == @dials
+    and rewired.buttons.size == @buttons.size
+    and every other in 0..@buttons.size {
+      other == button or rewired.buttons[other].turns == @buttons[other].turns
+    }
+}
+
 pub spec fn Door.has_buttons(self, presses: [Int]) -> Bool {
   every button in presses { 0 <= button < @buttons.size }
 }

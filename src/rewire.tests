@@ -1,4 +1,4 @@
-import ./large_model { has_solution, tight_door }
+import ./large_model { has_solution, sets_of_dials, studio_door, tight_door }
 import ./model { can_open, door_of, small_door }
 
 fn proposal(door: Door) -> Rewiring { propose(door, Diagonal.of(door)) }
@@ -42,6 +42,60 @@ test "a rewired door opens, and one wire is changed as little as it can be" (see
 
 test "the first of the smallest changes is chosen on larger dials too" (seed: u64) {
   expect_first_change(tight_door(seed), has_solution)
+}
+
+// Tries every change to these wires of a button, each with the fewest steps first and then forward.
+fn first_steps(door: Door, button: Size, dials: [Int]) -> List<Int>? {
+  dial = dials.first() else {
+    return if has_solution(door) { List.filled(door.dials.size, 0) } else { none }
+  }
+
+  for distance in 1..=door.dials[dial].size / 2 {
+    for step in [distance, -distance] {
+      var buttons = door.buttons
+      buttons[button].turns[dial] += step
+      rest = first_steps(Door { dials: door.dials, buttons }, button, dials[1..]) else continue
+      return List.filled_by(rest.size, at => if at == dial { step } else { rest[at] })
+    }
+  }
+
+  none
+}
+
+// Tries the fewest wires first, then the earliest button, then the earliest dials.
+fn first_change_to_wires(door: Door) -> (Size, List<Int>) {
+  for wires in 1..=door.dials.size {
+    for button in 0..door.buttons.size {
+      for dials in sets_of_dials(door).filter(set => set.size == wires) {
+        if first_steps(door, button, dials) is some(steps) { return (button, steps) }
+      }
+    }
+  }
+
+  panic("a button can be wired straight to the goal")
+}
+
+fn wires_of(steps: [Int]) -> Int { steps.count(step => step != 0) }
+
+fn expect_fewest_wires(door: Door) {
+  if has_solution(door) { return }
+  (button, steps) = first_change_to_wires(door)
+  if wires_of(steps) == 1 { return }
+
+  rewiring = proposal(door)
+  in_one_press = several_wires(door)
+  if wires_of(in_one_press.steps) == wires_of(steps) {
+    expect rewiring.button == in_one_press.button and rewiring.steps == in_one_press.steps
+  } else {
+    expect rewiring.button == button and rewiring.steps == steps
+  }
+}
+
+test "a studio door gets the first change to the fewest wires, or stays as it is" (seed: u64) {
+  expect_fewest_wires(small_door(seed))
+  expect_fewest_wires(studio_door(seed, 6, [2, 3, 4]))
+  expect_fewest_wires(studio_door(seed, 4, [4, 5, 6, 8, 9]))
+  expect_fewest_wires(studio_door(seed, 3, [7, 12, 16, 18]))
 }
 
 test "ties go to the earliest dial, then the earliest button, then forward" {

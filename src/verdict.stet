@@ -4,6 +4,7 @@ import ./counting { values }
 import ./diagonal { Diagonal }
 import ./door { Counts, Door, Play, can_be_pressed, follows, presses_for }
 import ./explain
+import ./few_wires { rescues_need, wires_changed }
 import ./numbers
 import ./one_wire { Change }
 import ./rewire { Rewiring }
@@ -87,6 +88,11 @@ pub spec fn Rescue.is_smallest_for(self, door: Door) -> Bool {
   any change: Change { change.makes(door, @door) and change.is_first(door) }
 }
 
+// Whether no change to fewer wires of any one button would do.
+pub spec fn Rescue.has_fewest_wires_for(self, door: Door) -> Bool {
+  rescues_need(door, wires_changed(door, @door, @rewiring.button))
+}
+
 // The rewired door opens, and differs from this one in just the button that's named.
 pub spec fn Rescue.rescues(self, door: Door) -> Bool {
   @solution.opens(@door)
@@ -112,6 +118,10 @@ pub fn rescue(door: Door, diagonal: Diagonal, search_limit: Int) -> Rescue {
     result.is_smallest_for(door)
   } else {
     one_wire.is_not_enough(door)
+  }
+
+  claim if door.is_studio() and not result.rewiring.is_smallest {
+    result.has_fewest_wires_for(door)
   }
 
   rewiring = rewire.propose(door, diagonal)
