@@ -3,13 +3,6 @@
 ## Open questions about the spec
 - **Can a press be undone?** Taken as no: buttons only go forward, and a solution's length is its
   number of presses. A button that turns a dial backward is written with a minus.
-- **What is a "small wiring change"?** Taken as changing how far one button turns one dial, by as
-  few steps as possible. If that isn't enough, one button is rewired on several dials, and that may
-  not be small. Should it look for the fewest wires, at more cost in time?
-  - With ten dials of 7 and one button that's two wires from opening the door in five presses, nine
-    wires are changed.
-  - With three dials of 3,600, goals of 7, 7 and 1,800, and a button that turns each by 1, all three
-    wires are changed. One would do, but by more than 1,000 steps.
 - **How short is a "short solution"?** Taken as the best that a few seconds find, since the shortest
   is out of reach on large doors. With 100 dials of sizes up to 100, and 100 buttons that each turn
   them all, a door that opens in 12 presses got 93,088. With 500 of each, one that opens in 3 got
@@ -28,6 +21,7 @@
 7. A change to one wire is only called the smallest when no change of fewer steps would do.
 8. A studio door is never explained with more dials than it needs. A studio door has at most 12
    dials and 16 buttons, and no dial of more than 60 positions.
+9. When the report says that no change to fewer wires of one button would do, none would.
 
 ## Other rules
 - A door needs a dial and a button. A dial may have one position, and a button may turn nothing.
@@ -46,6 +40,11 @@
 - Steps are counted round the dial, and a changed turn is written without whole laps. So +13 on a
   dial of 4 becomes +2 after one step forward.
 - If one wire won't do, one of the first 32 buttons is rewired so that a single press of it finishes
-  the door. That always works, but isn't called the smallest change.
+  the door. That always works. On a larger door than a studio door, fewer wires may do, and the
+  report doesn't say that none would.
+- If fewer wires than that would rescue a studio door, the fewest are changed, over all the buttons
+  and any number of presses. Adding or removing a wire counts as changing it. Ties go to the earliest
+  button, then the earliest dials. Then each wire in turn takes the fewest steps that still allow a
+  rescue, forward on a tie.
 - For an impossible door, the share and the combinations are those of the door before its rescue,
   and the exit code is 1 even though the rescue opens it.

@@ -1,5 +1,10 @@
 // Finds the fewest wires of one button that have to change for a door to open.
+import ./dial_sets { DialSet }
 import ./door { Door }
+import ./others { Others }
+
+// The button is to turn each dial by `steps` more.
+pub data Change { button: Size, steps: List<Int> }
 
 // A wire that's added or removed counts as changed, since no wire is the same as a turn of 0.
 pub spec fn wires_changed(door: Door, rewired: Door, button: Int) -> Int {
@@ -16,4 +21,53 @@ pub spec fn rescues_need(door: Door, wires: Int) -> Bool {
       }
     }
   }
+}
+
+// Of the changes to fewer than `known` wires that open a studio door, returns one with the fewest.
+// Ties go to the earliest button, then the earliest dials, then the fewest steps for each in turn.
+pub fn first_change(door: Door, known: Size) -> Change? {
+  by_button = List.filled_by(door.buttons.size, button => Others.than(door, button))
+
+  // A set that would do still would with a wire added, so only the last size is tried in full.
+  var best: Wires? = none, size = known
+  while size > 0 and first_wires(door, by_button, size - 1) is some(fewer) {
+    best = fewer
+    size -= 1
+  }
+
+  Wires { button, dials } = try best
+  Change { button, steps: first_steps(door, by_button[button], dials) }
+}
+
+type Wires { button: Size, dials: DialSet }
+
+// The first `size` wires of one button that aren't ruled out.
+fn first_wires(door: Door, by_button: [Others], size: Size) -> Wires? {
+  sets = dial_sets.of_size(door.dials.size, size)
+  for button, others in by_button {
+    for dials in sets {
+      if not others.rule_out(door, dials) { return Wires { button, dials } }
+    }
+  }
+
+  none
+}
+
+// Gives each wire in turn the fewest steps, forward on a tie, that leave a way for the later ones.
+fn first_steps(door: Door, others: Others, dials: [Bool]) -> List<Int> {
+  var rewired = door, later = copy dials, steps = List.filled(door.dials.size, 0)
+  for dial, is_in in dials {
+    if not is_in { continue }
+    later[dial] = false
+    size = door.dials[dial].size
+    turn = door.buttons[others.button].turns[dial] % size
+    loop {
+      steps[dial] = if steps[dial] > 0 { -steps[dial] } else { 1 - steps[dial] }  // 1, -1, 2, -2…
+      if steps[dial] > size / 2 { panic("no turn of this wire opens the door") }
+      rewired.buttons[others.button].turns[dial] = turn + steps[dial]
+      if not others.rule_out(rewired, later) { break }
+    }
+  }
+
+  steps
 }

@@ -113,7 +113,7 @@ test "a solution isn't called shortest if the search was cut short" with scenari
   })
 }
 
-test "a rescue of several wires isn't called the smallest" with scenarios {
+test "a rescue of several wires is only said to have the fewest on a studio door" with scenarios {
   door = """
     dial sun size 4 start 0 goal 1
     dial moon size 6 start 0 goal 1
@@ -122,6 +122,14 @@ test "a rescue of several wires isn't called the smallest" with scenarios {
     """
   with_tool(() => {
     expect run_command("", input: door).stdout.contains("""
+      To rescue it, rewire red:
+        turn sun by +1 instead of +2
+        turn moon by +1 instead of 0
+      No change to fewer wires of one button would do. Its line becomes:
+        button red sun+1 moon+1
+      """)
+
+    expect run_command("", input: "{door}\ndial comet size 61 start 0 goal 0").stdout.contains("""
       To rescue it, rewire red:
         turn sun by +1 instead of +2
         turn moon by +1 instead of 0

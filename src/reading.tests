@@ -11,7 +11,7 @@ pub data Obstacle { weights: List<Integer>, modulus: Integer, rows: List<Row> }
 pub data Share { one_in: Integer, reachable: Integer, positions: Integer }
 pub data Combinations { cycles: List<Integer>, count: Integer, lines: List<List<Integer>> }
 pub data Change { dial: Text, new_turn: Int, old_turn: Int }
-pub data Rescue { button: Text, changes: List<Change>, is_smallest: Bool, line: Text }
+pub data Rescue { button: Text, changes: List<Change>, assurance: Text, line: Text }
 
 pub type Answer = opens(Opening) | impossible(Obstacle, Rescue, Opening)
 pub data Report { answer: Answer, share: Share, combinations: Combinations }
@@ -147,11 +147,10 @@ fn Reader.rescue(edit self) -> Rescue {
     changes.push(Change { dial, new_turn: turn(new_turn), old_turn: turn(old_turn) })
   }
 
-  smallest = @optional_line("No smaller change to one wire would do. Its line becomes:")
-  if smallest is none { _ = @line("Its line becomes:") }
+  assurance = @line("*Its line becomes:")[0]
   line = @line("  *")[0]
   @end_paragraph()
-  Rescue { button, changes, is_smallest: smallest is not none, line }
+  Rescue { button, changes, assurance, line }
 }
 
 // Reads a list such as "red ×2, blue ×1".

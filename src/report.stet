@@ -14,6 +14,7 @@ import ./verdict { Rescue, Solution }
 
 const is_shortest = "That's the shortest: every way with fewer presses has been ruled out."
 const is_smallest = "No smaller change to one wire would do. "
+const has_fewest_wires = "No change to fewer wires of one button would do. "
 
 pub fn heading(door: Door) -> Text {
   "The door has {door.dials.size.with_noun("dial")} and {door.buttons.size.with_noun("button")}.\n"
@@ -141,9 +142,20 @@ pub fn rescue(door: Door, found: Rescue) -> Text {
 
 fn assurance(door: Door, found: Rescue) -> Str {
   proved require found.rescues(door)
-  claim if result.is_empty() { one_wire.is_not_enough(door) } else { found.is_smallest_for(door) }
+  claim if result == is_smallest {
+    found.is_smallest_for(door)
+  } else {
+    one_wire.is_not_enough(door)
+  }
 
-  if found.rewiring.is_smallest { is_smallest } else { "" }
+  claim if result == has_fewest_wires { found.has_fewest_wires_for(door) }
+  claim if door.is_studio() { result == is_smallest or result == has_fewest_wires }
+
+  match found.rewiring.merit {
+    :fewest_steps => is_smallest
+    :fewest_wires => has_fewest_wires
+    :best_effort => ""
+  }
 }
 
 pub fn share(door: Door, found: Share) -> Text {

@@ -2,15 +2,22 @@
 import ./diagonal { Diagonal }
 import ./door { Button, Door }
 import ./echelon
+import ./few_wires
 import ./numbers { centered, whole }
 import ./one_wire { Change }
 
 // When several wires have to change, each button that's tried costs an elimination.
 const most_buttons_tried = 32
 
-// One button is to turn each dial by `steps` more. If `is_smallest`, that's a change to one wire,
-// and no change of fewer steps to one wire would do.
-pub data Rewiring { button: Size, steps: List<Int>, is_smallest: Bool }
+// One button is to turn each dial by `steps` more.
+pub data Rewiring { button: Size, steps: List<Int>, merit: Merit }
+
+pub type Merit =
+  | fewest_steps  // One wire changes, and no change of fewer steps to one wire would do.
+  | fewest_wires  // One wire isn't enough, and no change to fewer wires of one button would do.
+  | best_effort
+
+fn Rewiring.wire_count(self) -> Size { @steps.count(step => step != 0) }
 
 // Whether this rewiring is just that change.
 spec fn Rewiring.is_just(self, change: Change) -> Bool {
@@ -21,15 +28,18 @@ spec fn Rewiring.is_just(self, change: Change) -> Bool {
 
 // The door has to be impossible, and to have a button.
 pub fn propose(door: Door, diagonal: Diagonal) -> Rewiring {
-  claim if result.is_smallest {
+  claim if result.merit is :fewest_steps {
     any change: Change { result.is_just(change) and change.is_first(door) }
   }
 
-  claim if not result.is_smallest { one_wire.is_not_enough(door) }
+  claim if result.merit is not :fewest_steps { one_wire.is_not_enough(door) }
 
-  change = one_wire.first_change(door, diagonal) else return several_wires(door)
+  change = one_wire.first_change(door, diagonal) else {
+    return if door.is_studio() { fewest_wires(door) } else { several_wires(door) }
+  }
+
   steps = List.filled_by(door.dials.size, at => if at == change.dial { change.step } else { 0 })
-  Rewiring { button: change.button, steps, is_smallest: true }
+  Rewiring { button: change.button, steps, merit: :fewest_steps }
 }
 
 pub fn Rewiring.applied_to(self, door: Door) -> Door {
@@ -53,23 +63,30 @@ pub fn Rewiring.applied_to(self, door: Door) -> Door {
   Door { dials: door.dials, buttons }
 }
 
+// Keeps the rewiring that any door would get, unless one with fewer wires would do.
+fn fewest_wires(door: Door) -> Rewiring {
+  claim result.merit is :fewest_wires
+
+  first = several_wires(door)
+  fewer = few_wires.first_change(door, first.wire_count())
+    else return Rewiring { ..first, merit: :fewest_wires }
+
+  Rewiring { button: fewer.button, steps: fewer.steps, merit: :fewest_wires }
+}
+
 fn several_wires(door: Door) -> Rewiring {
-  claim not result.is_smallest
+  claim result.merit is :best_effort
 
   choices =
     List.filled_by(min(door.buttons.size, most_buttons_tried), button => finish_with(door, button))
-  choices.min_by(
-    choice => (
-      choice.steps.count(step => step != 0),
-      choice.steps.map(step => step.abs()).max() else 0,
-    )
-  ) else panic("a door has a button")
+  choices.min_by(choice => (choice.wire_count(), choice.steps.map(step => step.abs()).max() else 0))
+    else panic("a door has a button")
 }
 
 // Rewires a button so that one press of it does whatever the other buttons can't. That always
 // works.
 fn finish_with(door: Door, button: Size) -> Rewiring {
-  claim not result.is_smallest
+  claim result.merit is :best_effort
 
   sizes = door.dials.map(dial => whole(dial.size))
   var others = door.buttons.map(each => each.turns.map(turn => whole(turn)))
@@ -82,5 +99,5 @@ fn finish_with(door: Door, button: Size) -> Rewiring {
     sizes.size,
     at => centered(left[at], sizes[at]).to_int() else panic("it's below the size"),
   )
-  Rewiring { button, steps, is_smallest: false }
+  Rewiring { button, steps, merit: :best_effort }
 }

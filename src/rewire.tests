@@ -14,7 +14,7 @@ fn first_change_to_one_wire(door: Door, opens: fn(Door) -> Bool) -> Rewiring? {
           buttons[button].turns[dial] += step
           steps[dial] = step
           if opens(Door { dials: door.dials, buttons }) {
-            return Rewiring { button, steps, is_smallest: true }
+            return Rewiring { button, steps, merit: :fewest_steps }
           }
         }
       }
@@ -32,7 +32,7 @@ fn expect_first_change(door: Door, opens: fn(Door) -> Bool) {
   if first_change_to_one_wire(door, opens) is some(first) {
     expect rewiring == first
   } else {
-    expect not rewiring.is_smallest and rewiring.steps.count(step => step != 0) > 1
+    expect rewiring.merit == :fewest_wires and rewiring.steps.count(step => step != 0) > 1
   }
 }
 
@@ -101,11 +101,11 @@ test "a studio door gets the first change to the fewest wires, or stays as it is
 test "ties go to the earliest dial, then the earliest button, then forward" {
   // A step on any wire would do, but for the first button's wire to the first dial.
   door = door_of([(3, 1), (3, 0)], [[1, 1], [0, 0]])
-  expect proposal(door) == Rewiring { button: 1, steps: [1, 0], is_smallest: true }
+  expect proposal(door) == Rewiring { button: 1, steps: [1, 0], merit: :fewest_steps }
 
   // Any button would do, either way round.
   expect proposal(door_of([(5, 0), (5, 1)], [[0, 0], [0, 0]]))
-    == Rewiring { button: 0, steps: [0, 1], is_smallest: true }
+    == Rewiring { button: 0, steps: [0, 1], merit: :fewest_steps }
 }
 
 test "one wire is changed by up to 1,000 steps, either way" {
@@ -113,20 +113,20 @@ test "one wire is changed by up to 1,000 steps, either way" {
   size = 1_000_003
   step = each(999, 1000, 1001, -999, -1000, -1001)
   door = door_of([(size, 1), (size, 1), (size, 5000 + step)], [[1, 1, 5000]])
-  expect proposal(door)
-    == Rewiring { button: 0, steps: [0, 0, step], is_smallest: step.abs() <= 1000 }
+  merit: Merit = if step.abs() <= 1000 { :fewest_steps } else { :best_effort }
+  expect proposal(door) == Rewiring { button: 0, steps: [0, 0, step], merit }
 }
 
 test "half a turn of a dial is tried too" {
   door = door_of([(8, 1), (8, 1), (8, 5)], [[1, 1, 1]])
-  expect proposal(door) == Rewiring { button: 0, steps: [0, 0, 4], is_smallest: true }
+  expect proposal(door) == Rewiring { button: 0, steps: [0, 0, 4], merit: :fewest_steps }
 }
 
 test "one wire is looked for on every button" {
   // Each button has a dial of its own, and the last, which has to be pressed, has a second one.
   turns = List.filled_by(40, button => List.filled_by(41, dial => Int(min(dial, 39) == button)))
   rewiring = proposal(door_of(List.filled(39, (9, 0)) + [(9, 1), (9, 2)], turns))
-  expect rewiring.button == 39 and rewiring.is_smallest
+  expect rewiring.button == 39 and rewiring.merit == :fewest_steps
 }
 
 test "several wires are only changed on one of the first 32 buttons" {
@@ -134,11 +134,21 @@ test "several wires are only changed on one of the first 32 buttons" {
   dials = List.filled(5, (7, 1))
   var turns = List.filled(31, List.filled(5, 0)) + [[2, 2, 1, 1, 1]]
   expect proposal(door_of(dials, turns))
-    == Rewiring { button: 31, steps: [-1, -1, 0, 0, 0], is_smallest: false }
+    == Rewiring { button: 31, steps: [-1, -1, 0, 0, 0], merit: :best_effort }
 
   turns.insert(0, List.filled(5, 0))
   expect proposal(door_of(dials, turns))
-    == Rewiring { button: 0, steps: [0, 0, -3, -3, -3], is_smallest: false }
+    == Rewiring { button: 0, steps: [0, 0, -3, -3, -3], merit: :best_effort }
+}
+
+test "only a studio door is searched for the fewest wires" {
+  // The last three dials would do with two presses. With one, the first five have to change too.
+  dials = List.filled(5, (60, 2)) + List.filled(3, (60, 4))
+  turns = List.filled(8, 1)
+  expect proposal(door_of(dials, [turns]))
+    == Rewiring { button: 0, steps: [0, 0, 0, 0, 0, 1, 1, 1], merit: :fewest_wires }
+  expect proposal(door_of(dials + [(61, 0)], [turns + [0]]))
+    == Rewiring { button: 0, steps: [1, 1, 1, 1, 1, 3, 3, 3, 0], merit: :best_effort }
 }
 
 test "two separate obstacles take two wires" {
@@ -149,12 +159,12 @@ test "two separate obstacles take two wires" {
 test "a wire can need more than one step" {
   // The first two dials only allow one press, in effect.
   door = door_of([(9, 1), (9, 1), (9, 4)], [[1, 1, 1]])
-  expect proposal(door) == Rewiring { button: 0, steps: [0, 0, 3], is_smallest: true }
+  expect proposal(door) == Rewiring { button: 0, steps: [0, 0, 3], merit: :fewest_steps }
 }
 
 test "a change that isn't small is still found, on the largest dials" {
   largest = Int.max_value()
   door = door_of([(largest, 1), (largest, 1), (largest, 5000)], [[1, 1, largest]])
-  expect proposal(door) == Rewiring { button: 0, steps: [0, 0, 5000], is_smallest: false }
+  expect proposal(door) == Rewiring { button: 0, steps: [0, 0, 5000], merit: :best_effort }
   expect proposal(door).applied_to(door).buttons[0].turns == [1, 1, 5000]
 }

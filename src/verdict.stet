@@ -93,6 +93,14 @@ pub spec fn Rescue.has_fewest_wires_for(self, door: Door) -> Bool {
   rescues_need(door, wires_changed(door, @door, @rewiring.button))
 }
 
+spec fn Rescue.has_its_merit(self, door: Door) -> Bool {
+  match @rewiring.merit {
+    :fewest_steps => @is_smallest_for(door)
+    :fewest_wires => one_wire.is_not_enough(door) and @has_fewest_wires_for(door)
+    :best_effort => one_wire.is_not_enough(door) and not door.is_studio()
+  }
+}
+
 // The rewired door opens, and differs from this one in just the button that's named.
 pub spec fn Rescue.rescues(self, door: Door) -> Bool {
   @solution.opens(@door)
@@ -101,7 +109,7 @@ pub spec fn Rescue.rescues(self, door: Door) -> Bool {
     and (every other in 0..door.buttons.size {
       other == @rewiring.button or @door.buttons[other] == door.buttons[other]
     })
-    and if @rewiring.is_smallest { @is_smallest_for(door) } else { one_wire.is_not_enough(door) }
+    and @has_its_merit(door)
 }
 
 // The door has to be impossible, and to have a button.
@@ -114,15 +122,15 @@ pub fn rescue(door: Door, diagonal: Diagonal, search_limit: Int) -> Rescue {
     other == result.rewiring.button or result.door.buttons[other] == door.buttons[other]
   }
 
-  claim if result.rewiring.is_smallest {
+  claim if result.rewiring.merit is :fewest_steps {
     result.is_smallest_for(door)
   } else {
     one_wire.is_not_enough(door)
   }
 
-  claim if door.is_studio() and not result.rewiring.is_smallest {
-    result.has_fewest_wires_for(door)
-  }
+  // If one wire isn't enough for a studio door, it gets as few as possible.
+  claim if result.rewiring.merit is :fewest_wires { result.has_fewest_wires_for(door) }
+  claim if door.is_studio() { result.rewiring.merit is not :best_effort }
 
   rewiring = rewire.propose(door, diagonal)
   rewired = rewiring.applied_to(door)

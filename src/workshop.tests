@@ -150,6 +150,14 @@ fn rewired_by(door: Door, rescue: Rescue) -> Door {
 
   rewired = door_file.parse(lines.join("\n"))
   expect rewired == Door { ..door, buttons }
-  if rescue.is_smallest { expect rescue.changes.size == 1 }
+  if rescue.assurance == "No smaller change to one wire would do. " {
+    expect rescue.changes.size == 1
+  } else if door.is_studio() {
+    expect rescue.assurance == "No change to fewer wires of one button would do. "
+    expect rescue.changes.size > 1
+  } else {
+    expect rescue.assurance == ""
+  }
+
   rewired
 }
