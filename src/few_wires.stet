@@ -1,7 +1,9 @@
 // Finds the fewest wires of one button that have to change for a door to open.
+part proofs/few_wires
+
 import ./dial_sets { DialSet }
 import ./door { Door }
-import ./others { Others }
+import ./others { Others, are_useless, changes_only }
 
 // The button is to turn each dial by `steps` more.
 pub data Change { button: Size, steps: List<Int> }
@@ -26,23 +28,37 @@ pub spec fn rescues_need(door: Door, wires: Int) -> Bool {
 // Of the changes to fewer than `known` wires that open a studio door, returns one with the fewest.
 // Ties go to the earliest button, then the earliest dials, then the fewest steps for each in turn.
 pub fn first_change(door: Door, known: Size) -> Change? {
+  claim if result is some(change) {
+    rescues_need(door, change.steps.count(step => step != 0))
+  } else {
+    rescues_need(door, known)
+  }
+
   by_button = List.filled_by(door.buttons.size, button => Others.than(door, button))
 
   // A set that would do still would with a wire added, so only the last size is tried in full.
   var best: Wires? = none, size = known
   while size > 0 and first_wires(door, by_button, size - 1) is some(fewer) {
+    invariant best is not none or size == known
+
     best = fewer
     size -= 1
   }
 
   Wires { button, dials } = try best
-  Change { button, steps: first_steps(door, by_button[button], dials) }
+  steps = first_steps(door, by_button[button], dials)
+  if steps.count(step => step != 0) != size { panic("the steps are for other wires") }
+  Change { button, steps }
 }
 
 type Wires { button: Size, dials: DialSet }
 
 // The first `size` wires of one button that aren't ruled out.
 fn first_wires(door: Door, by_button: [Others], size: Size) -> Wires? {
+  proved require by_button.size == door.buttons.size
+  proved require every button, others in by_button { others.button == button }
+  claim if result is none { rescues_need(door, size + 1) }
+
   sets = dial_sets.of_size(door.dials.size, size)
   for button, others in by_button {
     for dials in sets {
@@ -50,6 +66,7 @@ fn first_wires(door: Door, by_button: [Others], size: Size) -> Wires? {
     }
   }
 
+  proof rescues_need_more(door, sets, size)
   none
 }
 

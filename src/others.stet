@@ -6,19 +6,24 @@
 // one prime at a time, where there are under 60 numbers of presses to tell apart.
 //
 // This is asked for tens of thousands of sets, so it uses plain Ints and not a Total's big numbers.
-import ./door { Door }
+part proofs/others
+
+import ./door { Dial, Door, Play, replay_by_tally }
+import ./numbers { multiples_add_up }
 
 // The weights of a total, one for each dial.
 type Weights = List<Int>
 
 // Totals by a power of one prime that the other buttons don't alter. Their multiples add up to
 // every such total.
-type Steady { modulus: Int, totals: List<Weights> }
+type Steady { modulus: Int, totals: List<Weights> } where modulus > 0
 
 // What all the buttons but one leave unaltered, for each prime that divides a dial's size.
 pub type Others { pub readonly button: Size, by_prime: List<Steady> }
 
 pub fn Others.than(door: Door, button: Size) -> Others {
+  claim result.button == button
+
   by_prime = prime_powers(door).map(modulus => {
     // A dial that goes round mustn't alter a total either.
     var totals: List<Weights> = List.filled_by(door.dials.size, dial => {
@@ -76,35 +81,63 @@ fn cancel(edit totals: List<Weights>, amounts: [Int], modulus: Int) {
 
 fn remainder(total: [Int], values: [Int], modulus: Int) -> Int {
   require values.size == total.size, modulus > 0
+  claim (result == 0) == cancels(total, values, modulus)
 
   var sum: i128 = 0
   for dial, weight in total { sum += i128(weight) * values[dial] }
   Int(sum.floor_mod(modulus))
 }
 
-// Returns true if the door stays impossible however far the button turns the dials of the set.
+// Whether `rewired` is the door, but for how far the button turns the dials of the set.
+pub spec fn changes_only(door: Door, rewired: Door, button: Int, set: [Bool]) -> Bool {
+  door.is_rewired_as(rewired, button) and set.size == door.dials.size and every dial, is_in in set {
+    is_in or rewired.turn(button, dial) == door.turn(button, dial)
+  }
+}
+
+// Whether the door stays impossible however those wires are changed.
+pub spec fn are_useless(door: Door, button: Int, set: [Bool]) -> Bool {
+  every rewired: Door {
+    if changes_only(door, rewired, button, set) { not rewired.can_be_opened() }
+  }
+}
+
+// The door can differ from the one that this was made for, but only in the button's own wires.
 pub fn Others.rule_out(self, door: Door, set: [Bool]) -> Bool {
+  claim if result { are_useless(door, @button, set) }
+
   @by_prime.any(steady => steady.rules_out(door, @button, set))
 }
 
 fn Steady.rules_out(self, door: Door, button: Size, set: [Bool]) -> Bool {
-  turns = door.buttons[button].turns.map(turn => turn.floor_mod(@modulus))
+  require button < door.buttons.size, set.size == door.dials.size
+  claim if result { are_useless(door, button, set) }
+
+  wires = door.buttons[button].turns
+  turns = List.filled_by(set.size, at => wires[at].floor_mod(door.dials[at].size))
 
   // One total usually does for many numbers of presses.
   var found = List<Weights>()
-  for presses in 1..=@modulus {
-    miss = List.filled_by(turns.size, at => {
+  for presses in 0..@modulus {
+    invariant every total in found { is_unaltered(total, door, button, @modulus) }
+    invariant every fewer in 0..presses { misses(door, button, set, fewer, @modulus) }
+
+    miss = List.filled_by(set.size, at => {
       door.dials[at].goal - door.dials[at].start - presses * turns[at]
     })
 
-    if found.any(total => stays_wrong(total, set, presses, miss, @modulus)) { continue }
-    total = @ignoring(set, presses)
-        .first_where(each => stays_wrong(each, set, presses, miss, @modulus))
-      else return false
-    if not is_steady(total, door, button, @modulus) { panic("another button alters the total") }
-    found.push(total)
+    if not found.any(total => stays_wrong(total, set, presses, miss, @modulus)) {
+      choices = @ignoring(set, presses)
+      total = choices.first_where(each => stays_wrong(each, set, presses, miss, @modulus))
+        else return false
+      if not is_steady(total, door, button, @modulus) { panic("another button alters the total") }
+      found.push(total)
+    }
+
+    proof one_total_is_enough(found, door, button, set, presses, miss, @modulus)
   }
 
+  proof every_count_misses(door, button, set, @modulus)
   true
 }
 
@@ -122,6 +155,9 @@ fn Steady.ignoring(self, set: [Bool], presses: Int) -> List<Weights> {
 
 // `miss` is how far the presses leave each dial from its goal, before the change.
 fn stays_wrong(total: [Int], set: [Bool], presses: Int, miss: [Int], modulus: Int) -> Bool {
+  require total.size == set.size, modulus > 0
+  claim result == (ignores(total, set, presses, modulus) and not cancels(total, miss, modulus))
+
   for dial, is_in in set {
     if is_in and (total[dial] * presses).floor_mod(modulus) != 0 { return false }
   }
@@ -131,6 +167,9 @@ fn stays_wrong(total: [Int], set: [Bool], presses: Int, miss: [Int], modulus: In
 
 // Whether the total is unaltered by a dial that goes round, and by every button but this one.
 fn is_steady(total: [Int], door: Door, button: Size, modulus: Int) -> Bool {
+  require total.size == door.dials.size, modulus > 0
+  claim if result { is_unaltered(total, door, button, modulus) }
+
   for at, dial in door.dials {
     if (total[at] * dial.size).floor_mod(modulus) != 0 { return false }
   }

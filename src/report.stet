@@ -9,7 +9,7 @@ import ./idle { Idle }
 import ./numbers { whole }
 import ./one_wire
 import ./share { Share }
-import ./totals { Total }
+import ./totals { Total, totals_need }
 import ./verdict { Rescue, Solution }
 
 const is_shortest = "That's the shortest: every way with fewer presses has been ruled out."
@@ -68,6 +68,7 @@ fn position_row(label: Text, position: [Int]) -> List<Text> {
 
 pub fn obstacle(door: Door, total: Total) -> Text {
   proved require total.blocks(door)
+  proved require if door.is_studio() { totals_need(door, total.dial_count()) }
 
   var rows: List<List<Text>> = [
     ["", "total", "remainder"],

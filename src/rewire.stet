@@ -2,7 +2,7 @@
 import ./diagonal { Diagonal }
 import ./door { Button, Door }
 import ./echelon
-import ./few_wires
+import ./few_wires { rescues_need, wires_changed }
 import ./numbers { centered, whole }
 import ./one_wire { Change }
 
@@ -17,7 +17,7 @@ pub type Merit =
   | fewest_wires  // One wire isn't enough, and no change to fewer wires of one button would do.
   | best_effort
 
-fn Rewiring.wire_count(self) -> Size { @steps.count(step => step != 0) }
+pub fn Rewiring.wire_count(self) -> Size { @steps.count(step => step != 0) }
 
 // Whether this rewiring is just that change.
 spec fn Rewiring.is_just(self, change: Change) -> Bool {
@@ -33,6 +33,8 @@ pub fn propose(door: Door, diagonal: Diagonal) -> Rewiring {
   }
 
   claim if result.merit is not :fewest_steps { one_wire.is_not_enough(door) }
+  claim if result.merit is :fewest_wires { rescues_need(door, result.wire_count()) }
+  claim if door.is_studio() { result.merit is not :best_effort }
 
   change = one_wire.first_change(door, diagonal) else {
     return if door.is_studio() { fewest_wires(door) } else { several_wires(door) }
@@ -43,6 +45,7 @@ pub fn propose(door: Door, diagonal: Diagonal) -> Rewiring {
 }
 
 pub fn Rewiring.applied_to(self, door: Door) -> Door {
+  require @steps.size == door.dials.size
   claim result.dials == door.dials and result.buttons.size == door.buttons.size
   claim every other in 0..door.buttons.size {
     other == @button or result.buttons[other] == door.buttons[other]
@@ -50,6 +53,10 @@ pub fn Rewiring.applied_to(self, door: Door) -> Door {
 
   claim every change: Change {
     if @is_just(change) { change.makes(door, result) }
+  }
+
+  claim wires_changed(door, result, @button) <= @wire_count() by {
+    few_wires.steps_are_counted(door, result, @button, @steps, door.dials.size)
   }
 
   button = door.buttons[@button]
@@ -65,7 +72,7 @@ pub fn Rewiring.applied_to(self, door: Door) -> Door {
 
 // Keeps the rewiring that any door would get, unless one with fewer wires would do.
 fn fewest_wires(door: Door) -> Rewiring {
-  claim result.merit is :fewest_wires
+  claim result.merit is :fewest_wires and rescues_need(door, result.wire_count())
 
   first = several_wires(door)
   fewer = few_wires.first_change(door, first.wire_count())

@@ -1,0 +1,38 @@
+// Why ruling out every set of one size rules out every change to that many wires or fewer.
+part of few_wires
+
+proof fn rescues_need_more(door: Door, sets: [DialSet], size: Int) {
+  require dial_sets.cover_all(sets, door.dials.size, size)
+  require every button in 0..door.buttons.size {
+    every set in sets { are_useless(door, button, set) }
+  }
+
+  claim rescues_need(door, size + 1)
+
+  prove every rewired: Door {
+    every button in 0..door.buttons.size {
+      if door.is_rewired_as(rewired, button) and wires_changed(door, rewired, button) <= size {
+        not rewired.can_be_opened()
+      }
+    }
+  } by {
+    changed = range_list(0, door.dials.size)
+      .map(dial => rewired.turn(button, dial) != door.turn(button, dial))
+    set = dial_sets.covering(sets, door.dials.size, size, changed)
+    prove are_useless(door, button, set)
+    prove changes_only(door, rewired, button, set)
+  }
+}
+
+// A wire with no steps isn't changed.
+pub proof fn steps_are_counted(door: Door, rewired: Door, button: Int, steps: [Int], done: Int) {
+  require 0 <= done <= steps.size
+  require every dial in 0..done {
+    steps[dial] != 0 or rewired.turn(button, dial) == door.turn(button, dial)
+  }
+
+  claim range_list(0, done).count(dial => rewired.turn(button, dial) != door.turn(button, dial))
+    <= steps[..done].count(step => step != 0)
+
+  if done > 0 { steps_are_counted(door, rewired, button, steps, done - 1) }
+}
