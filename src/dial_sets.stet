@@ -29,8 +29,6 @@ pub fn of_size(dials: Size, size: Size) -> List<DialSet> {
   ins = of_size(dials - 1, size - 1)
   outs: List<DialSet> = if size < dials { of_size(dials - 1, size) } else { [] }
   sets: List<DialSet> = ins.map(rest => [true] + rest) + outs.map(rest => [false] + rest)
-  prove every at, rest in ins { sets[at] == [true] + rest }
-  prove every at, rest in outs { sets[ins.size + at] == [false] + rest }
   proof first_dial_is_in_or_out(sets, dials, size, ins, outs)
   sets
 }

@@ -8,7 +8,7 @@
 // This is asked for tens of thousands of sets, so it uses plain Ints and not a Total's big numbers.
 part proofs/others
 
-import ./door { Dial, Door, Play, replay_by_tally }
+import ./door { Door, Play, replay_by_tally }
 import ./numbers { multiples_add_up }
 
 // The weights of a total, one for each dial.
@@ -120,6 +120,8 @@ fn Steady.rules_out(self, door: Door, button: Size, set: [Bool]) -> Bool {
   var found = List<Weights>()
   for presses in 0..@modulus {
     invariant every total in found { is_unaltered(total, door, button, @modulus) }
+
+    // Each smaller number of presses has been ruled out.
     invariant every fewer in 0..presses { misses(door, button, set, fewer, @modulus) }
 
     miss = List.filled_by(set.size, at => {

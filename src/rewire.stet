@@ -55,9 +55,7 @@ pub fn Rewiring.applied_to(self, door: Door) -> Door {
     if @is_just(change) { change.makes(door, result) }
   }
 
-  claim wires_changed(door, result, @button) <= @wire_count() by {
-    few_wires.steps_are_counted(door, result, @button, @steps, door.dials.size)
-  }
+  claim wires_changed(door, result, @button) <= @wire_count()
 
   button = door.buttons[@button]
   turns = List.filled_by(door.dials.size, dial => {

@@ -31,9 +31,6 @@ proof fn rest_is_covered(
   require part.size > 0, has_first or not part[0], part[1..].count(is_in => is_in) <= size
   require cover_all(rests, part.size - 1, size), extend(sets, has_first, rests)
   claim any set in sets { covers(set, part) }
-
-  rest = covering(rests, part.size - 1, size, part[1..])
-  prove covers([has_first] + rest, part)
 }
 
 proof fn first_dial_is_in_or_out(

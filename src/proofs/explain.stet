@@ -35,14 +35,11 @@ proof fn solution_sets_them(door: Door, set: [Bool], rest: Door, counts: [Intege
 
   play = Play { presses: presses_for(values(counts)) }
   can_be_pressed(rest, values(counts))
-  prove follows(play.presses, counts)
   prove every at, dial in door.dials {
     if set[at] { door.replay(play.presses, at) == dial.goal }
   } by {
     replays_alike(door, rest, play.presses, at)
   }
-
-  prove puts_on_goals(door, set, play.presses)
 }
 
 proof fn weighs_alike(total: Total, a: [Int], b: [Int], done: Int) {

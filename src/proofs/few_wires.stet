@@ -23,16 +23,3 @@ proof fn rescues_need_more(door: Door, sets: [DialSet], size: Int) {
     prove changes_only(door, rewired, button, set)
   }
 }
-
-// A wire with no steps isn't changed.
-pub proof fn steps_are_counted(door: Door, rewired: Door, button: Int, steps: [Int], done: Int) {
-  require 0 <= done <= steps.size
-  require every dial in 0..done {
-    steps[dial] != 0 or rewired.turn(button, dial) == door.turn(button, dial)
-  }
-
-  claim range_list(0, done).count(dial => rewired.turn(button, dial) != door.turn(button, dial))
-    <= steps[..done].count(step => step != 0)
-
-  if done > 0 { steps_are_counted(door, rewired, button, steps, done - 1) }
-}

@@ -62,11 +62,6 @@ proof fn weights_add_up(
   if done == 0 { return }
   at = done - 1
   weights_add_up(total, sum, a, times, b, modulus, at)
-  before = weigh(total, sum, at) - weigh(total, a, at) - times * weigh(total, b, at)
-  added = total[at] * (sum[at] - a[at] - times * b[at])
-  prove weigh(total, sum, done) - weigh(total, a, done) - times * weigh(total, b, done)
-    == before + added
-  multiples_add_up(before, 1, added, modulus)
 }
 
 // How far the counts of the first `done` buttons turn each dial.
@@ -95,14 +90,6 @@ proof fn change_is_ignored(
   require modulus > 0, (count - presses).floor_mod(modulus) == 0
   require after == before or (weight * presses).floor_mod(modulus) == 0
   claim (weight * (count * after - presses * before)).floor_mod(modulus) == 0
-
-  multiples_add_up(0, weight * after, count - presses, modulus)
-  by_laps = weight * after * (count - presses)
-  prove weight * (count * after - presses * before)
-    == by_laps + (after - before) * (weight * presses)
-  if after != before {
-    multiples_add_up(by_laps, after - before, weight * presses, modulus)
-  }
 }
 
 // All the presses of the rewired door add as much to the total as `presses` of the old button do.
@@ -172,16 +159,6 @@ proof fn only_the_button_counts(
   }
 }
 
-proof fn laps_are_ignored(weight: Int, dial: Dial, turned: Int, modulus: Int) {
-  require modulus > 0, (weight * dial.size).floor_mod(modulus) == 0
-  require (dial.start + turned).floor_mod(dial.size) == dial.goal
-  claim (weight * (dial.goal - dial.start - turned)).floor_mod(modulus) == 0
-
-  laps = (dial.start + turned).floor_div(dial.size)
-  prove dial.goal - dial.start - turned == -laps * dial.size
-  multiples_add_up(0, -laps, weight * dial.size, modulus)
-}
-
 proof fn wrong_total_misses(
   total: [Int],
   door: Door,
@@ -220,9 +197,6 @@ proof fn wrong_total_misses(
         dial = door.dials[at]
         laps = presses * turns[at].floor_div(dial.size)
         prove rewired.position_after(play.presses)[at] == dial.goal
-        laps_are_ignored(weight, dial, turned[at], modulus)
-        prove miss[at] - turned[at] + presses * turns[at]
-          == dial.goal - dial.start - turned[at] + laps * dial.size
         multiples_add_up(
           weight * (dial.goal - dial.start - turned[at]),
           laps,
@@ -235,8 +209,6 @@ proof fn wrong_total_misses(
       only_the_button_counts(
         total, door, rewired, button, set, counts, presses, modulus, counts.size,
       )
-      moved = weigh(total, turned, size) - presses * weigh(total, turns, size)
-      multiples_add_up(weigh(total, miss, size) - moved, 1, moved, modulus)
     }
   }
 }
@@ -280,6 +252,5 @@ proof fn every_count_misses(door: Door, button: Int, set: [Bool], modulus: Int) 
   } by {
     presses = play.presses.count_of(button).floor_mod(modulus)
     prove misses(door, button, set, presses, modulus)
-    prove (play.presses.count_of(button) - presses).floor_mod(modulus) == 0
   }
 }
