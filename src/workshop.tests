@@ -25,6 +25,11 @@ test "the report on a door with many dials is true" (seed: u64) {
   _ = expect_true_report(large_model.crowded_door(seed), limit: 200, replays: true)
 }
 
+test "the report on a studio door is true" (seed: u64) {
+  door = large_model.studio_door(seed, 12, [1, 27, 32, 42, 48, 49, 54, 59, 60])
+  _ = expect_true_report(door, limit: 200, replays: true)
+}
+
 test "the report on a door with huge dials and turns is true" (seed: u64) {
   _ = expect_true_report(large_model.huge_door(seed), limit: 200, replays: true)
 }

@@ -95,6 +95,50 @@ took=$(($(date +%s) - began))
 expect_text "1 position in 371,293 can be reached"
 expect_text "The rewired door opens"
 
+# Runs a studio door, which may take a few seconds. The limit leaves room for a slow machine.
+expect_studio_answer() {
+  began=$(date +%s)
+  expect_exit 1 door
+  took=$(($(date +%s) - began))
+  [ "$took" -le 20 ] || { echo "a studio door took $took seconds"; exit 1; }
+  expect_text "No change to fewer wires of one button would do"
+}
+
+expect_count() {
+  [ "$(grep -c -- "$2" out)" = "$1" ] || { echo "expected $1 of '$2' in: $(cat out)"; exit 1; }
+}
+
+# The largest studio door, on which the most sets have to be tried. Its 16 buttons turn 12 dials of
+# 59 by the powers of their numbers up to the 4th, and its goals are the 5th powers. A polynomial
+# of degree 5 has at most 5 roots, so any 5 dials can be put on their goals, and no 6. So a total
+# needs 6 dials, and a rescue needs a wire for each of the other 7.
+awk 'BEGIN {
+  for (i = 1; i <= 12; i++) print "dial d" i " size 59 start 0 goal " i ^ 5 % 59
+  for (j = 0; j < 16; j++) {
+    line = "button b" j
+    for (i = 1; i <= 12; i++) line = line " d" i "+" i ^ (j % 5)
+    print line
+  }
+}' > door
+expect_studio_answer
+expect_count 6 "going round"
+expect_count 7 "instead of"
+
+# Here each button does what no other can, for one of the three primes in 60.
+awk 'function draw() { seed = seed * 48271 % 2147483647; return seed % 60 }
+BEGIN {
+  seed = 1
+  split("12 15 20", factors)
+  for (i = 0; i < 12; i++) print "dial d" i " size 60 start 0 goal " draw()
+  for (j = 0; j < 16; j++) {
+    line = "button b" j
+    for (i = 0; i < 12; i++) line = line " d" i "+" draw() * factors[j % 3 + 1]
+    print line
+  }
+}' > door
+expect_studio_answer
+expect_text "The rewired door opens"
+
 # This one is too large for the default search, which has to stop by itself and say so.
 cat > door <<'END'
 dial wheel size 1000000000 start 0 goal 700000000
