@@ -1,14 +1,13 @@
 # Notes
 
 ## Open questions about the spec
-- **Can a press be undone?** Taken as no: buttons only go forward, and a solution's length is its
-  number of presses. A button that turns a dial backward is written with a minus.
-- **How short is a "short solution"?** Taken as the best that a few seconds find, since the shortest
-  is out of reach on large doors. With 100 dials of sizes up to 100, and 100 buttons that each turn
-  them all, a door that opens in 12 presses got 93,088. With 500 of each, one that opens in 3 got
-  about 10^40. Does the studio build such doors, and should the program then work for longer?
-- **How are "all" the combinations that change nothing reported?** There are endlessly many, so the
-  report gives a few that all the others are built from, and counts the different ones.
+None is open. The owner has settled these:
+- A press can't be undone. Buttons only go forward, and a solution's length is its presses.
+- The search for a change to one wire stops at 1,000 steps, even if more steps would do.
+- When the search for a shortest solution runs out, the best one found and an honest bound are
+  enough. Long solutions and long waits on doors with hundreds of dials or buttons are accepted, so
+  long as README.md warns of them.
+- The report lists a few combinations that change nothing, from which all the others are built.
 
 ## Rules that must always hold
 1. Replaying a solution leaves every dial on its goal.
@@ -43,8 +42,8 @@
   the door. That always works. On a larger door than a studio door, fewer wires may do, and the
   report doesn't say that none would.
 - If fewer wires than that would rescue a studio door, the fewest are changed, over all the buttons
-  and any number of presses. Adding or removing a wire counts as changing it. Ties go to the earliest
-  button, then the earliest dials. Then each wire in turn takes the fewest steps that still allow a
-  rescue, forward on a tie.
+  and any number of presses. Adding or removing a wire counts as changing it. Ties go to the
+  earliest button, then the earliest dials. Then each wire in turn takes the fewest steps that still
+  allow a rescue, forward on a tie.
 - For an impossible door, the share and the combinations are those of the door before its rescue,
   and the exit code is 1 even though the rescue opens it.

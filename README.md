@@ -57,16 +57,24 @@ The report then includes:
     No smaller change to one wire would do. Its line becomes:
       button blue sun+1 moon+2
 
+A **studio door** has at most 12 dials and 16 buttons, and no dial of more than 60 positions. It's
+answered within a few seconds. If it's impossible, its total has as few dials as possible. If one
+wire can't rescue it, as few wires of one button as possible are changed, and the report says "No
+change to fewer wires of one button would do." A larger door may get more dials and more wires than
+it needs.
+
 `--replay` shows where the dials point after each button's presses. `--search N` sets how many
 positions the search for a shortest solution may keep. By default that's a few seconds' worth, and
 about 500 MB. If it runs out, the report gives the best solution that it could find, and a length
 that none is below. On a door with dozens of buttons, that can be far longer than the shortest.
+With hundreds, it can be about 10^40 presses where 3 would do.
 
 It exits with 0 if the door opens, 1 if it's impossible, 2 for wrong input and 3 if output was lost.
 
 Sizes and turns go up to 2^63 - 1, and counts have no limit. A door with 100 dials and 100 buttons
 takes up to about 10 seconds if its sizes are up to 10,000, and one with 500 of each about a minute
-if they're up to 100. With larger sizes, such doors can take minutes or longer.
+if they're up to 100. With larger sizes, such doors can take minutes or longer. Hundreds of
+buttons or more are slow even with few dials.
 
 ## What's proved and what's tested
 The solver isn't proved. Instead its answers are **checked on every run**, before anything is
@@ -77,6 +85,7 @@ answer. So if there's a report, this is true of the figures that it was written 
 - Replaying a solution, in any order, leaves every dial on its goal.
 - If a door is called impossible, no presses open it. Its total has the same remainder after any
   presses as at the start, and a different one at the goal.
+- On a studio door, no total with fewer dials does that.
 - If a solution is called shortest, nothing opens the door in fewer presses. Otherwise nothing
   opens it in fewer than the length that the report gives as a bound.
 - The share is exact: just that many different positions can be reached, out of that many.
@@ -87,12 +96,16 @@ answer. So if there's a report, this is true of the figures that it was written 
 - If the report says that no smaller change to one wire would do, one wire was changed and none
   would. Nor would one of the same size that comes first by the ties in NOTES.md. If it doesn't say
   so, no change of up to 1,000 steps to one wire would do.
+- If the report says that no change to fewer wires of one button would do, none would, with any
+  button, any turns and any number of presses. A studio door's rescue always says either that, or
+  that no smaller change to one wire would do.
 
 The proofs begin with the door that was read from the file, and **stop at the wording**. It's proved
 that the solution, total, share, combinations and rescue that are handed over to be worded have
-passed their checks, for that door or its rewiring. It's proved that "That's the shortest" and "No
-smaller change" are only picked when they're true, and that a count is written with the right
-digits. Putting those pieces together into lines and tables is only tested.
+passed their checks, for that door or its rewiring. It's proved that "That's the shortest", "No
+smaller change" and "No change to fewer wires" are only picked when they're true, and that a count
+is written with the right digits. Putting those pieces together into lines and tables is only
+tested.
 
 These are **only tested**:
 
@@ -105,12 +118,17 @@ These are **only tested**:
 - Reading the file, the options and the exit codes.
 - A full cycle is the fewest presses of that button that change nothing.
 - The search finishes on small doors. A solution that isn't called shortest is a best effort.
-- Which total is shown, and which button is picked when one wire isn't enough. A simpler total, or a
-  rescue with fewer wires, may exist.
+- Which doors count as studio doors, and how long they take.
+- Which of the totals with the fewest dials is shown, and which of the rescues with the fewest
+  wires. Tests compare them with a model that tries every choice, on doors of up to 7 dials for
+  totals and 6 for rescues.
+- Which total and which rescue of several wires a larger door gets.
 
 ## The code
 src/door.stet says what presses do, and src/diagonal.stet solves the equations. src/verdict.stet
 puts each answer through its check, which is in door.stet, totals.stet or plan.stet. src/idle.stet
 checks the combinations and counts the positions, and src/one_wire.stet rules out smaller changes.
-The lemmas are in src/proofs/. The tests' models are src/model.tests, which tries every press, and
-src/large_model.tests, which does plain arithmetic.
+For a studio door, src/explain.stet looks for the fewest dials, and src/few_wires.stet for the
+fewest wires, with src/others.stet to rule out each set of them. The lemmas are in src/proofs/. The
+tests' models are src/model.tests, which tries every press, and src/large_model.tests, which does
+plain arithmetic.
