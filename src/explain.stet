@@ -15,12 +15,8 @@ const largest_factor_tried = 1000
 // Each of the obstacles has to show that the door is impossible, and there has to be one.
 pub fn simplest(door: Door, obstacles: [Total]) -> Total {
   choices = obstacles.map(total => with_small_weights(with_small_modulus(door, total)))
-  choices.min_by(
-    total => (
-      total.weights.count(weight => not weight.is_zero()),
-      total.modulus.magnitude.bit_length(),
-    )
-  ) else panic("an impossible door has an obstacle")
+  choices.min_by(total => (total.dial_count(), total.modulus.magnitude.bit_length()))
+    else panic("an impossible door has an obstacle")
 }
 
 // Keeps `first` if no total has fewer dials. Otherwise this takes the earliest of the smallest sets
