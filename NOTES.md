@@ -21,6 +21,10 @@ None is open. The owner has settled these:
 8. A studio door is never explained with more dials than it needs. A studio door has at most 12
    dials and 16 buttons, and no dial of more than 60 positions.
 9. When the report says that no change to fewer wires of one button would do, none would.
+10. A start that's said to take N presses opens the door in N, and in no fewer.
+11. Every row's count in the difficulty table is exact, and the rows add up to the number of
+    positions that can be reached.
+12. When the report says what the hardest start takes, no start that can open the door takes more.
 
 ## Other rules
 - A door needs a dial and a button. A dial may have one position, and a button may turn nothing.
@@ -47,3 +51,14 @@ None is open. The owner has settled these:
   allow a rescue, forward on a tie.
 - For an impossible door, the share and the combinations are those of the door before its rescue,
   and the exit code is 1 even though the rescue opens it.
+- The difficulty table and a scramble use the door's own goal and wiring, before any rescue. The
+  exit code still speaks of the door in the file.
+- Rows are counted whole, from 0 presses up, and stop before the first that would take their sum
+  past the limit. Row 0 is always counted. A scramble counts them even without `--difficulty`.
+- In a counted row, a scramble keeps the door's own start if that takes N. Otherwise it chooses the
+  start with the fewest dials on their goals. Ties go to the lowest positions, compared in file
+  order as in a dictionary.
+- Past the counted rows, a scramble is only found if the door's own solution is called shortest and
+  has N presses or more. It's the start that leaves that solution's last N presses to make.
+- If a scramble keeps the door's own start, and the door's own solution has N presses, that solution
+  is repeated. Otherwise the scrambled door may get any of its shortest solutions.
