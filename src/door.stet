@@ -142,6 +142,17 @@ pub fn Door.press(self, from: [Int], button: Size, count: Integer) -> Position {
   List.filled_by(@dials.size, dial => @dials[dial].advance(from[dial], turns[dial], count))
 }
 
+// Returns where the dials were, if one press of this button left them at `to`.
+pub fn Door.before_press(self, to: [Int], button: Size) -> Position {
+  require to.size == @dials.size, button < @buttons.size
+
+  turns = @buttons[button].turns
+  List.filled_by(@dials.size, at => {
+    size = @dials[at].size
+    (to[at] - turns[at].floor_mod(size)).floor_mod(size)
+  })
+}
+
 // Returns true if a player can make these presses, and they take the dials from the start to `end`.
 pub fn Door.leads_to(self, counts: [Integer], end: [Int]) -> Bool {
   claim if result { counts.size == @buttons.size and end.size == @dials.size }

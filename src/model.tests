@@ -71,3 +71,34 @@ pub fn distances(door: Door) -> Map<List<Int>, Int> {
 }
 
 pub fn can_open(door: Door) -> Bool { distances(door).has(goal_of(door)) }
+
+// Every way that the dials can point, in the order of a dictionary.
+fn all_positions(door: Door) -> List<List<Int>> {
+  var positions: List<List<Int>> = [[]]
+  for dial in door.dials {
+    positions = positions.flat_map(earlier => List.filled_by(dial.size, at => earlier + [at]))
+  }
+
+  positions
+}
+
+// The starts that take 0 presses, then 1, and so on. Each is tried by pressing forward from it.
+pub fn starts_by_presses(door: Door) -> List<List<List<Int>>> {
+  var rows = List<List<List<Int>>>(), left = all_positions(door), row = Set.of([goal_of(door)])
+  while not row.is_empty() {
+    rows.push(row.keys())
+    left.retain(start => not row.has(start))
+    row = Set.of(
+      left.filter(start => door.buttons.any(button => row.has(press_once(door, start, button))))
+    )
+  }
+
+  rows
+}
+
+// The rows that fit in the limit, and always the first.
+pub fn rows_within(rows: [List<List<Int>>], limit: Int) -> List<List<List<Int>>> {
+  var kept = copy rows
+  while kept.size > 1 and kept.sum(row => row.size) > limit { _ = kept.pop() }
+  kept
+}

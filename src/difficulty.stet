@@ -1,0 +1,52 @@
+// How many presses each start takes, found by pressing the buttons backward from the goal.
+//
+// A start takes N presses if its shortest solution has N. Row N holds the starts that do.
+import big { Integer }
+import ./door { Door, Position }
+import ./idle { Idle }
+
+pub type Rows {
+  pub readonly door: Door,
+  pub readonly counts: List<Int>,  // How many starts each counted row has.
+  pub readonly more: Integer,      // How many starts that can open the door are left over.
+  taken: Map<Position, Int>,       // Each counted start, and the presses that it takes.
+}
+
+// Counts whole rows, and stops before the first that would take their sum past the limit. Row 0 is
+// always counted.
+pub fn Rows.of(idle: Idle, limit: Int) -> Rows {
+  door = idle.door
+  var counts = List<Int>(), taken = Map<Position, Int>(), row = Set<Position>()
+  row.add(door.goal())
+  while not row.is_empty() {
+    for start in row { taken[start] = counts.size }
+    counts.push(row.size)
+    row = next_row(door, row, taken, limit - taken.size) else break
+  }
+
+  // As many starts can open the door as there are positions that any one start can reach.
+  Rows { door, counts, more: idle.reachable().sub_int(counts.sum()), taken }
+}
+
+// The presses that the hardest start takes, if it has been counted.
+pub fn Rows.hardest(self) -> Int? {
+  if @more.is_zero() { @counts.size - 1 } else { none }
+}
+
+// The new starts that one press takes into this row, or none if there are more than `room`.
+fn next_row(
+  door: Door,
+  row: Set<Position>,
+  taken: Map<Position, Int>,
+  room: Int,
+) -> Set<Position>? {
+  var next = Set<Position>()
+  for position in row {
+    for button in 0..door.buttons.size {
+      start = door.before_press(position, button)
+      if not taken.has(start) and next.add(start) and next.size > room { return none }
+    }
+  }
+
+  next
+}
