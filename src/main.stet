@@ -12,7 +12,8 @@ import ./workshop
 data Options {
   file: cli.FileOrDash?,
   replay: Bool,          // show where the dials point after each button's presses
-  search: SearchLimit?,  // keep up to N positions while looking for a shortest solution
+  difficulty: Bool,      // count the starts that can open the door, by their shortest solution
+  search: SearchLimit?,  // keep up to N positions when counting starts or looking for a solution
 }
 
 type SearchLimit = Int where it >= 0, "can't be negative"
@@ -39,7 +40,7 @@ fn main() -> u8 {
     return complain(exit_bad_input, "{place}{mistake.message}")
   }
 
-  study = workshop.study(door, options.search, options.replay)
+  study = workshop.study(door, options.search, options.replay, options.difficulty)
   io.with_stdout(print => print(study.text)) catch e {
     return complain(exit_lost_output, "the output is incomplete: {e}")
   }

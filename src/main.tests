@@ -428,3 +428,58 @@ test "twelve dials of 60 are rescued with the fewest wires" with scenarios {
     expect run_command("", input: door) == CommandResult { exit_code: 1, stdout: expected }
   })
 }
+
+test "--difficulty counts the starts by their shortest solution" with scenarios {
+  expected = """
+    The door has 2 dials and 2 buttons.
+
+    It opens in 2 presses, in any order:
+      red ×1, blue ×1
+    That's the shortest: every way with fewer presses has been ruled out.
+
+    1 position in 2 can be reached (12 of 24).
+
+    The starts that can open it, by their shortest solution:
+                 starts
+      0 presses       1
+      1 press         2
+      2 presses       3
+      3 presses       3
+      4 presses       2
+      5 presses       1
+    The hardest start takes 5 presses.
+
+    Each button changes nothing after a full cycle:
+      red ×12, blue ×3
+    Full cycles aside, 2 combinations change nothing. Repeat and add up these lines to get them all:
+      red ×4, blue ×1
+
+    """
+  with_tool(() => {
+    expect run_command("--difficulty", input: observatory) == CommandResult { stdout: expected }
+  })
+}
+
+test "--difficulty gives the exact number of starts that are left over" with scenarios {
+  with_tool(() => {
+    clock = "dial hand size 1000000000 start 0 goal 1\nbutton tick hand+1"
+    expect run_command("--difficulty --search 1001", input: clock).stdout.contains("""
+        999 presses              1
+        1,000 presses            1
+        more           999,998,999
+      The hardest start wasn't found. A larger --search looks further.
+
+      Each button
+      """)
+  })
+}
+
+test "the hardest start may take one press, or none" with scenarios {
+  with_tool(() => {
+    flip = "dial coin size 2 start 0 goal 1\nbutton flip coin+1"
+    expect run_command("--difficulty", input: flip).stdout
+      .contains("  1 press         1\nThe hardest start takes 1 press.\n")
+    expect run_command("--difficulty --search 0", input: flip.replace("+1", "+2")).stdout
+      .contains("  0 presses       1\nThe hardest start takes 0 presses.\n")
+  })
+}

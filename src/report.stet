@@ -3,6 +3,7 @@
 // A caller has to prove that what it passes is true of the door, so nothing unchecked is reported.
 import big { Integer }
 import unicode
+import ./difficulty { Rows }
 import ./door { Door }
 import ./door_file { signed }
 import ./idle { Idle }
@@ -15,6 +16,8 @@ import ./verdict { Rescue, Solution }
 const is_shortest = "That's the shortest: every way with fewer presses has been ruled out."
 const is_smallest = "No smaller change to one wire would do. "
 const has_fewest_wires = "No change to fewer wires of one button would do. "
+const looks_further = "A larger --search looks further."
+const hardest_not_found = "The hardest start wasn't found. {looks_further}\n"
 
 pub fn heading(door: Door) -> Text {
   "The door has {door.dials.size.with_noun("dial")} and {door.buttons.size.with_noun("button")}.\n"
@@ -41,8 +44,7 @@ fn standing(door: Door, found: Solution) -> Text {
   }
 
   if found.is_shortest() { return is_shortest }
-  "There may be a shorter way, but it takes at least {presses(found.at_least)}. "
-    + "A larger --search looks further."
+  "There may be a shorter way, but it takes at least {presses(found.at_least)}. {looks_further}"
 }
 
 // Shows where the dials point after each button's presses.
@@ -168,6 +170,20 @@ pub fn share(door: Door, found: Share) -> Text {
   }
 
   "1 position in {number(one_in)} can be reached ({number(reachable)} of {number(positions)}).\n"
+}
+
+pub fn difficulty(rows: Rows) -> Text {
+  var lines: List<List<Text>> = [["", "starts"]]
+  for taken, count in rows.counts { lines.push([presses(whole(taken)), count.with_commas()]) }
+  if not rows.more.is_zero() { lines.push(["more", number(rows.more)]) }
+
+  ending = if rows.hardest() is some(most) {
+    "The hardest start takes {presses(whole(most))}.\n"
+  } else {
+    hardest_not_found
+  }
+
+  "The starts that can open it, by their shortest solution:\n{table(lines)}{ending}"
 }
 
 pub fn idle_combinations(door: Door, idle: Idle) -> Text {

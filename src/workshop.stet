@@ -1,5 +1,6 @@
 // Works out everything about a door, and puts the report together.
 import ./diagonal { Diagonal }
+import ./difficulty { Rows }
 import ./door { Door }
 import ./idle { Idle }
 import ./report
@@ -12,7 +13,15 @@ pub data Study { opens: Bool, text: Text }
 // memory for any door.
 fn default_search_limit(door: Door) -> Int { 50_000_000 / (door.dials.size + 30) }
 
-pub fn study(door: Door, search_limit: Int?, replays: Bool) -> Study {
+// This is only below a million on a door with more than 20 dials.
+fn default_row_limit(door: Door) -> Int { min(1_000_000, default_search_limit(door)) }
+
+pub fn study(
+  door: Door,
+  search_limit: Int?,
+  replays: Bool,
+  shows_difficulty: Bool = false,
+) -> Study {
   claim result.opens == door.can_be_opened()
 
   // Each paragraph is about the designer's own door, but for the one that opens the rewired door.
@@ -41,6 +50,10 @@ pub fn study(door: Door, search_limit: Int?, replays: Bool) -> Study {
 
   idle = Idle.of(door, diagonal)
   paragraphs.push(report.share(door, Share.of(idle)))
+  if shows_difficulty {
+    paragraphs.push(report.difficulty(Rows.of(idle, search_limit else default_row_limit(door))))
+  }
+
   paragraphs.push(report.idle_combinations(door, idle))
   if outcome is :impossible(_) {
     rescue = verdict.rescue(door, diagonal, limit)
