@@ -12,14 +12,18 @@ pub type Rows {
   taken: Map<Position, Int>,       // Each counted start, and the presses that it takes.
 }
 
+// A row's starts, each with the earliest button that one of its shortest solutions can end on, if
+// the buttons are pressed in file order.
+type Row = Map<Position, Size>
+
 // Counts whole rows, and stops before the first that would take their sum past the limit. Row 0 is
 // always counted.
 pub fn Rows.of(idle: Idle, limit: Int) -> Rows {
   door = idle.door
-  var counts = List<Int>(), taken = Map<Position, Int>(), row = Set<Position>()
-  row.add(door.goal())
+  var counts = List<Int>(), taken = Map<Position, Int>(), row = Row()
+  row[door.goal()] = 0
   while not row.is_empty() {
-    for start in row { taken[start] = counts.size }
+    for start, _ in row { taken[start] = counts.size }
     counts.push(row.size)
     row = next_row(door, row, taken, limit - taken.size) else break
   }
@@ -34,17 +38,18 @@ pub fn Rows.hardest(self) -> Int? {
 }
 
 // The new starts that one press takes into this row, or none if there are more than `room`.
-fn next_row(
-  door: Door,
-  row: Set<Position>,
-  taken: Map<Position, Int>,
-  room: Int,
-) -> Set<Position>? {
-  var next = Set<Position>()
-  for position in row {
-    for button in 0..door.buttons.size {
+//
+// The order of presses doesn't matter, so a solution is only extended in file order. That skips
+// most of the lookups, which is where the time goes.
+fn next_row(door: Door, row: Row, taken: Map<Position, Int>, room: Int) -> Row? {
+  var next = Row()
+  for button in 0..door.buttons.size {
+    for position, earliest in row {
+      if button < earliest { continue }
       start = door.before_press(position, button)
-      if not taken.has(start) and next.add(start) and next.size > room { return none }
+      if taken.has(start) or next.has(start) { continue }
+      if next.size >= room { return none }
+      next[start] = button
     }
   }
 

@@ -13,8 +13,8 @@ pub data Study { opens: Bool, text: Text }
 // memory for any door.
 fn default_search_limit(door: Door) -> Int { 50_000_000 / (door.dials.size + 30) }
 
-// This is only below a million on a door with more than 20 dials.
-fn default_row_limit(door: Door) -> Int { min(1_000_000, default_search_limit(door)) }
+// A million, or fewer on a door with more than 20 dials, so as to need no more memory than that.
+fn default_row_limit(door: Door) -> Int { min(1_000_000, 30_000_000 / (door.dials.size + 10)) }
 
 pub fn study(
   door: Door,
