@@ -2,8 +2,10 @@
 //
 // A start takes N presses if its shortest solution has N. Row N holds the starts that do.
 import big { Integer }
-import ./door { Door, Position }
+import ./door { Counts, Door, Position }
 import ./idle { Idle }
+import ./numbers { whole }
+import ./vectors
 
 pub type Rows {
   pub readonly door: Door,
@@ -35,6 +37,46 @@ pub fn Rows.of(idle: Idle, limit: Int) -> Rows {
 // The presses that the hardest start takes, if it has been counted.
 pub fn Rows.hardest(self) -> Int? {
   if @more.is_zero() { @counts.size - 1 } else { none }
+}
+
+// The presses that a start takes, if it has been counted.
+pub fn Rows.presses_from(self, start: [Int]) -> Int? { @taken.get(start) }
+
+// The start in a counted row with the fewest dials on their goals. Ties go to the lowest positions.
+pub fn Rows.most_scrambled(self, presses: Int) -> Position {
+  var best: (Int, Position)? = none
+  for start, taken in @taken {
+    if taken != presses { continue }
+    rank = (dials_on_goal(@door, start), copy start)
+    if best is some(earlier) and earlier <= rank { continue }
+    best = rank
+  }
+
+  (best else panic("a counted row isn't empty")).1
+}
+
+fn dials_on_goal(door: Door, start: [Int]) -> Int {
+  var count = 0
+  for at, dial in door.dials { count += Int(start[at] == dial.goal) }
+  count
+}
+
+// A shortest solution from a counted start, in which each press leads into the row before.
+pub fn Rows.solution_from(self, start: [Int]) -> Counts {
+  var counts = vectors.zeros(@door.buttons.size), position = copy start, left = @taken[start]
+
+  // A button that stops helping never helps again, or its press could have been made first.
+  for button, edit count in counts {
+    loop {
+      next = @door.press(position, button, whole(1))
+      if @presses_from(next) != left - 1 { break }
+      position = next
+      left -= 1
+      count = count.add_int(1)
+    }
+  }
+
+  counts
 }
 
 // The new starts that one press takes into this row, or none if there are more than `room`.

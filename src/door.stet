@@ -32,6 +32,13 @@ pub fn Door.goal(self) -> Position {
   @dials.map(dial => dial.goal)
 }
 
+// The same door, with only the starts changed.
+pub fn Door.starting_at(self, start: [Int]) -> Door {
+  require start.size == @dials.size
+
+  Door { ..self, dials: List.filled_by(@dials.size, at => Dial { ..@dials[at], start: start[at] }) }
+}
+
 // A studio door is small enough for every set of its dials to be tried.
 pub fn Door.is_studio(self) -> Bool {
   @dials.size <= 12 and @buttons.size <= 16 and @dials.all(dial => dial.size <= 60)

@@ -1,0 +1,51 @@
+// Moves a door's start, so that it takes as many presses as the designer asks for.
+import ./difficulty { Rows }
+import ./door { Counts, Door, Position }
+import ./numbers { sum, whole }
+import ./verdict { Solution }
+
+pub type Target = presses(Presses) | hardest
+type Presses = Int where it >= 0
+
+// `door` is the door with its new starts, and `solution` opens it.
+pub data Scrambled { door: Door, solution: Solution }
+
+pub type Scramble =
+  | found(Scrambled)
+  | too_many(presses: Int, hardest: Int)
+  | not_found(presses: Int)
+  | hardest_not_found
+
+// `own` is the door's own solution, if it has one.
+pub fn scramble(rows: Rows, own: Solution?, target: Target) -> Scramble {
+  presses = match target {
+    :presses(count) => count
+    :hardest => rows.hardest() else return :hardest_not_found
+  }
+
+  if presses < rows.counts.size { return :found(from_row(rows, own, presses)) }
+  if rows.hardest() is some(hardest) { return :too_many(presses, hardest) }
+  :not_found(presses)
+}
+
+fn from_row(rows: Rows, own: Solution?, presses: Int) -> Scrambled {
+  door = rows.door
+  stays = rows.presses_from(door.start()) == presses
+  start = if stays { door.start() } else { rows.most_scrambled(presses) }
+  counts = if stays and own is some(solution) and solution.length() == whole(presses) {
+    solution.counts
+  } else {
+    rows.solution_from(start)
+  }
+
+  checked(door, start, counts, presses)
+}
+
+fn checked(door: Door, start: Position, counts: Counts, presses: Int) -> Scrambled {
+  scrambled = door.starting_at(start)
+  if not scrambled.leads_to(counts, door.goal()) or sum(counts) != whole(presses) {
+    panic("the scrambled door doesn't open in that many presses")
+  }
+
+  Scrambled { door: scrambled, solution: Solution { counts, at_least: whole(presses) } }
+}
