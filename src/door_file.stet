@@ -111,6 +111,11 @@ fn parse_number(line: Line, what: Str, word: Str, low: Int, high: Int) -> Int {
   fail line.mistake("{what} has to be a whole number from {low} to {high}, but is `{word}`")
 }
 
+// Returns the line that `parse` reads as this dial.
+pub fn dial_line(dial: Dial) -> Text {
+  "dial {dial.name} size {dial.size} start {dial.start} goal {dial.goal}"
+}
+
 // Returns the line that `parse` reads as this button.
 pub fn button_line(dials: [Dial], button: Button) -> Text {
   var line = "button {button.name}"

@@ -2,6 +2,7 @@ import cli
 import io
 import system
 import ./door_file
+import ./scramble { Target }
 import ./workshop
 
 // Solves a door whose buttons each turn several dials, or explains why it can't be opened.
@@ -13,12 +14,15 @@ data Options {
   file: cli.FileOrDash?,
   replay: Bool,          // show where the dials point after each button's presses
   difficulty: Bool,      // count the starts that can open the door, by their shortest solution
+  scramble: Target?,     // give starts that take N presses, or the most if N is hardest
   search: SearchLimit?,  // keep up to N positions when counting starts or looking for a solution
 }
 
 type SearchLimit = Int where it >= 0, "can't be negative"
 
-Options is cli.Cli { file as "FILE", search as "--search N" }
+Options is cli.Cli {
+  file as "FILE", scramble as "--scramble N", search as "--search N"
+}
 
 const exit_impossible: u8 = 1
 const exit_bad_input: u8 = 2
@@ -40,7 +44,7 @@ fn main() -> u8 {
     return complain(exit_bad_input, "{place}{mistake.message}")
   }
 
-  study = workshop.study(door, options.search, options.replay, options.difficulty)
+  study = workshop.study(door, options.search, options.replay, options.difficulty, options.scramble)
   io.with_stdout(print => print(study.text)) catch e {
     return complain(exit_lost_output, "the output is incomplete: {e}")
   }

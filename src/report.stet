@@ -9,6 +9,7 @@ import ./door_file { signed }
 import ./idle { Idle }
 import ./numbers { whole }
 import ./one_wire
+import ./scramble { Scramble }
 import ./share { Share }
 import ./totals { Total, totals_need }
 import ./verdict { Rescue, Solution }
@@ -184,6 +185,20 @@ pub fn difficulty(rows: Rows) -> Text {
   }
 
   "The starts that can open it, by their shortest solution:\n{table(lines)}{ending}"
+}
+
+pub fn new_starts(outcome: Scramble) -> Text {
+  match outcome {
+    :found(found) => {
+      "To make it take {presses(found.solution.length())} without rewiring, use these lines:\n"
+        + found.door.dials.map(dial => "  {door_file.dial_line(dial)}\n").join("")
+    }
+    :too_many(asked, hardest) => {
+      "No start takes {presses(whole(asked))}: the hardest takes {hardest.with_commas()}.\n"
+    }
+    :not_found(asked) => "No start that takes {presses(whole(asked))} was found. {looks_further}\n"
+    :hardest_not_found => hardest_not_found
+  }
 }
 
 pub fn idle_combinations(door: Door, idle: Idle) -> Text {

@@ -7,6 +7,23 @@ import ./verdict { Solution }
 pub type Target = presses(Presses) | hardest
 type Presses = Int where it >= 0
 
+pub Target is Shown {
+  fn text(self) -> Text {
+    match self {
+      :presses(count) => "{count}"
+      :hardest => "hardest"
+    }
+  }
+}
+
+pub Target is FromText {
+  misfit = "has to be a whole number from 0 to 2^63 - 1, or hardest"
+
+  fn read(text: Str) -> Target? {
+    if text == "hardest" { :hardest } else { :presses(try Presses.of(try text.to_int())) }
+  }
+}
+
 // `door` is the door with its new starts, and `solution` opens it.
 pub data Scrambled { door: Door, solution: Solution }
 

@@ -3,8 +3,7 @@ import ./idle { Idle }
 import ./model { door_of, goal_of, ints, replay, small_door, start_of, starts_by_presses }
 
 fn own_solution(door: Door, limit: Int) -> Solution? {
-  :opens(solution) = verdict.decide(door, Diagonal.of(door), limit) else return none
-  solution
+  verdict.decide(door, Diagonal.of(door), limit).solution()
 }
 
 fn scramble_of(door: Door, target: Target, limit: Int = 100_000) -> Scramble {

@@ -45,6 +45,10 @@ pub proof fn solution_can_be_played(solution: Solution, door: Door) {
 
 pub type Verdict = opens(Solution) | impossible(Total)
 
+pub fn Verdict.solution(self) -> Solution? {
+  if self is :opens(solution) { solution } else { none }
+}
+
 // The search for a shortest solution keeps at most about `search_limit` positions.
 pub fn decide(door: Door, diagonal: Diagonal, search_limit: Int) -> Verdict {
   claim if result is :opens(solution) { solution.opens(door) and solution.is_bounded(door) }

@@ -4,6 +4,7 @@ import ./difficulty { Rows }
 import ./door { Door }
 import ./idle { Idle }
 import ./report
+import ./scramble { Scramble, Target }
 import ./share { Share }
 import ./verdict { Solution }
 
@@ -21,6 +22,7 @@ pub fn study(
   search_limit: Int?,
   replays: Bool,
   shows_difficulty: Bool = false,
+  target: Target? = none,
 ) -> Study {
   claim result.opens == door.can_be_opened()
 
@@ -50,8 +52,15 @@ pub fn study(
 
   idle = Idle.of(door, diagonal)
   paragraphs.push(report.share(door, Share.of(idle)))
-  if shows_difficulty {
-    paragraphs.push(report.difficulty(Rows.of(idle, search_limit else default_row_limit(door))))
+
+  // The rows are dropped before a rescue's search, so that the two don't need memory at once.
+  var scrambled: Scramble? = none
+  if shows_difficulty or target is not none {
+    rows = Rows.of(idle, search_limit else default_row_limit(door))
+    if shows_difficulty { paragraphs.push(report.difficulty(rows)) }
+    if target is some(wanted) {
+      scrambled = scramble.scramble(rows, outcome.solution(), wanted)
+    }
   }
 
   paragraphs.push(report.idle_combinations(door, idle))
@@ -59,6 +68,11 @@ pub fn study(
     rescue = verdict.rescue(door, diagonal, limit)
     paragraphs.push(report.rescue(door, rescue))
     paragraphs.push(opening("The rewired door", rescue.door, rescue.solution, replays))
+  }
+
+  if scrambled is some(answer) { paragraphs.push(report.new_starts(answer)) }
+  if scrambled is some(:found(found)) {
+    paragraphs.push(opening("The scrambled door", found.door, found.solution, replays))
   }
 
   Study { opens: outcome is :opens(_), text: paragraphs.join("\n") }
