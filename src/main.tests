@@ -723,3 +723,46 @@ test "--scramble takes only a whole number or hardest" with scenarios {
     expect run_command("--scramble", input: observatory).exit_code == 2
   })
 }
+
+test "a big door can be made easier, past the counted rows" with scenarios {
+  door = """
+    dial hour size 24 start 0 goal 7
+    dial minute size 59 start 0 goal 30
+    button tick hour+1 minute+1
+    """
+  expected = """
+    The door has 2 dials and 1 button.
+
+    It opens in 679 presses:
+      tick ×679
+    That's the shortest: every way with fewer presses has been ruled out.
+
+    Every position can be reached (1,416 in all).
+
+    The starts that can open it, by their shortest solution:
+                 starts
+      0 presses       1
+      1 press         1
+      2 presses       1
+      3 presses       1
+      more        1,412
+    The hardest start wasn't found. A larger --search looks further.
+
+    Each button changes nothing after a full cycle:
+      tick ×1,416
+    Only full cycles change nothing.
+
+    To make it take 500 presses without rewiring, use these lines:
+      dial hour size 24 start 11 goal 7
+      dial minute size 59 start 2 goal 30
+
+    The scrambled door opens in 500 presses:
+      tick ×500
+    That's the shortest: every way with fewer presses has been ruled out.
+
+    """
+  with_tool(() => {
+    expect run_command("--difficulty --scramble 500 --search 4", input: door)
+      == CommandResult { stdout: expected }
+  })
+}

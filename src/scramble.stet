@@ -1,7 +1,7 @@
 // Moves a door's start, so that it takes as many presses as the designer asks for.
 import ./difficulty { Rows }
 import ./door { Counts, Door, Position }
-import ./numbers { sum, whole }
+import ./numbers { is_less, sum, whole }
 import ./verdict { Solution }
 
 pub type Target = presses(Presses) | hardest
@@ -42,6 +42,12 @@ pub fn scramble(rows: Rows, own: Solution?, target: Target) -> Scramble {
 
   if presses < rows.counts.size { return :found(from_row(rows, own, presses)) }
   if rows.hardest() is some(hardest) { return :too_many(presses, hardest) }
+  if own is some(solution)
+      and solution.is_shortest()
+      and not is_less(solution.length(), whole(presses)) {
+    return :found(part_way(rows.door, solution, presses))
+  }
+
   :not_found(presses)
 }
 
@@ -56,6 +62,20 @@ fn from_row(rows: Rows, own: Solution?, presses: Int) -> Scrambled {
   }
 
   checked(door, start, counts, presses)
+}
+
+// Makes all but the last of a shortest solution's presses. What's left is a shortest solution too,
+// since a shorter way from there would be a shorter way from the door's own start.
+fn part_way(door: Door, shortest: Solution, presses: Int) -> Scrambled {
+  var start = door.start(), left = shortest.counts, extra = shortest.length().sub_int(presses)
+  for button, edit count in left {
+    made = if is_less(count, extra) { copy count } else { copy extra }
+    start = door.press(start, button, made)
+    count = count.sub(made)
+    extra = extra.sub(made)
+  }
+
+  checked(door, start, left, presses)
 }
 
 fn checked(door: Door, start: Position, counts: Counts, presses: Int) -> Scrambled {

@@ -67,3 +67,33 @@ test "the hardest start isn't guessed while starts are left over" {
   expect scramble_of(observatory, :presses(6), limit: 11) == :not_found(6)
   expect scramble_of(observatory, :presses(6), limit: 12) == :too_many(6, 5)
 }
+
+test "past the counted rows, a shortest solution gives every easier start" (seed: u64, limit: u8) {
+  door = small_door(seed)
+  all = starts_by_presses(door)
+  rows = Rows.of(Idle.of(door, Diagonal.of(door)), limit % 16)
+  for own in [own_solution(door, 0), own_solution(door, 100_000)] {
+    most = if own is some(solution) and solution.is_shortest() {
+      ints(solution.counts).sum()
+    } else {
+      0
+    }
+
+    for presses in rows.counts.size..all.size {
+      found = scramble(rows, own, :presses(presses))
+      if presses <= most {
+        expect all[presses].has(expect_scrambled(door, found, presses))
+      } else {
+        expect found == :not_found(presses)
+      }
+    }
+  }
+}
+
+test "a solution of more than 2^63 presses can be cut down to the largest N" {
+  most = Int.max_value()
+  door = door_of([(most, most - 1), (most, most - 1)], [[1, 0], [0, 1]])
+  :found(found) = scramble_of(door, :presses(most), limit: 100) else panic("no start was found")
+  expect start_of(found.door) == [most - 2, 0]
+  expect ints(found.solution.counts) == [1, most - 1]
+}
