@@ -1,4 +1,6 @@
 import ./diagonal { Diagonal }
+import ./door { Button, Dial }
+import ./large_model
 import ./model { door_of, ints, rows_within, small_door, starts_by_presses }
 
 fn rows_of(door: Door, limit: Int) -> Rows { Rows.of(Idle.of(door, Diagonal.of(door)), limit) }
@@ -35,4 +37,18 @@ test "the rows are those of a player who tries every start" (seed: u64, limit: u
     expect ints([rows.more]) == [all[expected.size..].sum(row => row.size)]
     for presses, row in expected { expect row.all(start => rows.taken.get(start) == presses) }
   }
+}
+
+test "no start is missed on a door with many buttons" (seed: u64) {
+  crowded = large_model.crowded_door(seed)
+  buttons = crowded.buttons.map(button => Button { ..button, turns: copy button.turns[..3] })
+  dials = crowded.dials[..3].map(dial => Dial {
+    name: dial.name,
+    size: min(dial.size, 9),
+    start: 0,
+    goal: 0,
+  })
+
+  door = Door { dials, buttons }
+  expect rows_of(door, 1000).counts == starts_by_presses(door).map(row => row.size)
 }

@@ -42,7 +42,10 @@ pub fn start_of(door: Door) -> List<Int> { door.dials.map(dial => dial.start) }
 pub fn goal_of(door: Door) -> List<Int> { door.dials.map(dial => dial.goal) }
 
 pub fn press_once(door: Door, from: [Int], button: Button) -> List<Int> {
-  List.filled_by(from.size, i => (from[i] + button.turns[i]).floor_mod(door.dials[i].size))
+  List.filled_by(
+    from.size,
+    i => Int((i128(from[i]) + button.turns[i]).floor_mod(door.dials[i].size)),
+  )
 }
 
 pub fn replay(door: Door, counts: [Int]) -> List<Int> {

@@ -37,6 +37,32 @@ pub fn read_report(door: Door, text: Str) -> Report {
   Report { answer, share, combinations }
 }
 
+// Reads the paragraph that --difficulty adds. `hardest` is none if that wasn't found.
+pub fn read_difficulty(door: Door, text: Str) -> (List<Row>, Integer?) {
+  (table, some(ending)) = text.cut_text("The hardest start ") else panic("{text} has no last line")
+  var reader = Reader { door, lines: table.lines().map(line => copy line) }
+  _ = reader.line("The starts that can open it, by their shortest solution:")
+  rows = reader.table(["starts"])
+  if ending == "wasn't found. A larger --search looks further." { return (rows, none) }
+  reader = Reader { door, lines: [ending] }
+  (rows, number(reader.line("takes * press*.")[0]))
+}
+
+// `lines` are the dials' new lines, and `opening` is the scrambled door's.
+pub data NewStarts { presses: Integer, lines: List<Text>, opening: Opening }
+
+// Reads the paragraphs that --scramble adds, if it found a start.
+pub fn read_new_starts(door: Door, text: Str) -> NewStarts? {
+  var reader = Reader { door, lines: text.lines().map(line => copy line) }
+  found = try reader.optional_line("To make it take * press* without rewiring, use these lines:")
+  var lines = List<Text>()
+  while reader.optional_line("  *") is some([line]) { lines.push(line) }
+  reader.end_paragraph()
+  opening = reader.opening("The scrambled door")
+  if reader.at < reader.lines.size { panic("the report goes on: {reader.lines[reader.at]}") }
+  NewStarts { presses: number(found[0]), lines, opening }
+}
+
 // If the next line fits the pattern, this moves past it, and returns what each * stood for.
 fn Reader.optional_line(edit self, pattern: Str) -> List<Text>? {
   pieces = pattern.split('*').list()

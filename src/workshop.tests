@@ -1,10 +1,12 @@
 // These tests read a drawn door's report back, and do what it says on the models.
+import big { Integer }
 import random
 import ./door_file
 import ./large_model { count_reachable, count_sums, position_after, product, remainder }
 import ./model { distances, goal_of, ints, replay, start_of, wholes }
 import ./numbers { whole }
 import ./reading { Combinations, Obstacle, Opening, Rescue, Row }
+import ./search
 
 test "a small door's report is true for a player who tries everything" (seed: u64, replays: Bool) {
   door = model.small_door(seed)
@@ -43,6 +45,63 @@ test "the report is true whatever the dials are called" (seed: u64) {
 
   for index, name in names.keys() { door.dials[index].name = name }
   _ = expect_true_report(door, limit: 200, replays: true)
+}
+
+test "the difficulty and the scramble are true, and the rest of the report stays" (
+  seed: u64,
+  asked: u8,
+) {
+  for door in [
+    model.small_door(seed),
+    large_model.crowded_door(seed),
+    large_model.huge_door(seed),
+  ] {
+    presses = Int(asked % 8)
+    plain = study(door, 200, true)
+    full = study(door, 200, true, true, :presses(presses))
+    expect full.opens == plain.opens
+
+    var paragraphs = full.text.split_text("\n\n").list()
+    share = paragraphs.find_where(text => text.contains("can be reached")) else panic("no share")
+    (rows, hardest) = reading.read_difficulty(door, paragraphs.remove(share + 1))
+    rest = paragraphs.join("\n\n")
+    ending = rest.strip_prefix("{plain.text}\n") else panic("the rest has changed: {rest}")
+
+    counted = expect_true_rows(door, rows, hardest)
+    if reading.read_new_starts(door, ending) is some(found) {
+      expect_true_new_starts(door, found, presses)
+    } else {
+      expect presses >= counted and ending.starts_with("No start ") and ending.lines().size == 1
+    }
+  }
+}
+
+// Returns how many rows were counted.
+fn expect_true_rows(door: Door, rows: [Row], hardest: Integer?) -> Int {
+  expect numbers.sum(rows.map(row => row.numbers[0])) == count_reachable(door)
+
+  counted = rows.filter(row => row.label != "more")
+  for presses, row in counted { expect row.label == presses.with_noun("press", "presses") }
+  if counted.size == rows.size {
+    expect hardest == whole(rows.size - 1)
+  } else {
+    expect hardest is none
+  }
+
+  counted.size
+}
+
+// Pastes the new lines over the dials' own in the file, and has the search solve that door afresh.
+fn expect_true_new_starts(door: Door, found: reading.NewStarts, presses: Int) {
+  pasted = door_file.parse((lines_of(door)[..door.buttons.size] + found.lines).join("\n"))
+  var expected = door
+  for at, start in start_of(pasted) { expected.dials[at].start = start }
+  expect pasted == expected
+
+  expect_true_opening(pasted, found.opening, replays: true)
+  expect found.presses == whole(presses) and found.opening.length == whole(presses)
+  expect found.opening.at_least is none
+  expect search.shortest(pasted, whole(presses), Int.max_value()).at_least == whole(presses)
 }
 
 // Returns the door that the report opens, which may be the rewired one, and how it opens it.
