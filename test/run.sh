@@ -1,35 +1,7 @@
 #!/bin/sh
 # Runs the built program, $PROGRAM, on large doors and with output that can't be written.
 set -eu
-
-# Runs the program, saves what it prints in the files out and err, and checks its exit code.
-expect_exit() {
-  expected=$1
-  shift
-  code=0
-  "$PROGRAM" "$@" > out 2> err || code=$?
-  [ "$code" = "$expected" ] || { echo "$*: exited with $code, not $expected: $(cat err)"; exit 1; }
-}
-
-expect_text() {
-  grep -qF -- "$1" out || { echo "expected '$1', but got: $(cut -c1-200 out)"; exit 1; }
-}
-
-# Lights Out on a square of side $1, where each button flips its own light and those beside it.
-# The goal is to light them all, or only the first if $2 is "corner".
-lights_out() {
-  awk -v side="$1" -v goal="$2" 'BEGIN {
-    for (i = 0; i < side * side; i++) {
-      print "dial d" i " size 2 start 0 goal " (goal == "all" || i == 0)
-      line = "button b" i " d" i "+1"
-      if (i % side > 0) line = line " d" (i - 1) "+1"
-      if (i % side < side - 1) line = line " d" (i + 1) "+1"
-      if (i >= side) line = line " d" (i - side) "+1"
-      if (i < side * (side - 1)) line = line " d" (i + side) "+1"
-      print line
-    }
-  }'
-}
+. "$(dirname "$0")/helpers.sh"
 
 # These figures are well known for Lights Out.
 lights_out 5 all | expect_exit 0
@@ -102,10 +74,6 @@ expect_studio_answer() {
   took=$(($(date +%s) - began))
   [ "$took" -le 20 ] || { echo "a studio door took $took seconds"; exit 1; }
   expect_text "No change to fewer wires of one button would do"
-}
-
-expect_count() {
-  [ "$(grep -c -- "$2" out)" = "$1" ] || { echo "expected $1 of '$2' in: $(cat out)"; exit 1; }
 }
 
 # The largest studio door, on which the most sets have to be tried. Its 16 buttons turn 12 dials of

@@ -1,0 +1,69 @@
+#!/bin/sh
+# Runs the built program, $PROGRAM, with --difficulty and --scramble on large doors.
+set -eu
+. "$(dirname "$0")/helpers.sh"
+
+# Runs a studio door with both options, which may take ten seconds, or more on a slow machine.
+expect_studio_rows() {
+  began=$(date +%s)
+  expect_exit 0 --difficulty --scramble "$1" door
+  took=$(($(date +%s) - began))
+  [ "$took" -le 30 ] || { echo "a studio door's rows took $took seconds"; exit 1; }
+}
+
+# 12 dials of $1 and 16 buttons, with the goal a few presses of each away. Only the first $2 dials
+# are free, and the others copy them.
+drawn_studio_door() {
+  awk -v size="$1" -v free="$2" '
+  function draw() { seed = seed * 48271 % 2147483647; return seed % size }
+  BEGIN {
+    seed = 1
+    for (j = 0; j < 16; j++) {
+      line = "button b" j
+      times = draw()
+      for (i = 0; i < 12; i++) {
+        if (i < free) turn[i] = draw()
+        line = line " d" i "+" turn[i % free]
+        goal[i] += times * turn[i % free]
+      }
+      print line
+    }
+    for (i = 0; i < 12; i++) print "dial d" i " size " size " start 0 goal " goal[i] % size
+  }'
+}
+
+# Exactly a million starts can open this one, so the default limit just counts them all.
+drawn_studio_door 10 6 > door
+expect_studio_rows hardest
+expect_text "(1,000,000 of 1,000,000,000,000)"
+expect_text "The hardest start takes"
+expect_text "The scrambled door opens"
+
+# Here the search and the rows both run to their limits.
+drawn_studio_door 60 12 > door
+expect_studio_rows 7
+expect_text "There may be a shorter way"
+expect_text "  more  "
+expect_text "The scrambled door opens in 7 presses"
+
+# With one button, each of a million rows has one start.
+awk 'BEGIN {
+  split("59 53 47 43 41 37 31 29 23 19 17 13", sizes)
+  for (i = 1; i <= 12; i++) {
+    print "dial d" i " size " sizes[i] " start 1 goal 0"
+    line = line " d" i "+1"
+  }
+  print "button tick" line
+}' > door
+expect_studio_rows 999999
+expect_count 1000000 "^  [0-9,]* press[es]*  *1$"
+expect_text "tick ×999,999"
+
+# A door with 400 dials counts fewer rows, but its own solution still makes it easier.
+lights_out 20 all | expect_exit 0 --difficulty --scramble 100
+expect_text "The hardest start wasn't found"
+expect_text "The scrambled door opens in 100 presses"
+
+# The hardest Lights Out of side 4 is well known to take 7 presses.
+lights_out 4 all | expect_exit 0 --difficulty
+expect_text "The hardest start takes 7 presses"
