@@ -1,5 +1,5 @@
 // A door, and what pressing its buttons does.
-part proofs/door, proofs/tally
+part proofs/door, proofs/finishing, proofs/tally
 
 import big { Integer }
 import ./numbers { lcm, modulo, whole }

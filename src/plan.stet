@@ -6,7 +6,10 @@
 part proofs/plan
 
 import big { Integer }
-import ./door { Door, Play, Position }
+import ./door {
+  Door, Play, Position, fewer, fewer_is_a_part, finishes, last_press_first, moved, nothing_left,
+  press_first,
+}
 import ./numbers { is_less, modulo, quotient, whole }
 import ./totals { Total }
 

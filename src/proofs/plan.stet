@@ -17,21 +17,6 @@ spec fn due(stage: Stage, position: [Int]) -> Int {
   (distance - 1).floor_div(max(stage.stride.value(), 1)) + 1
 }
 
-spec fn moved(door: Door, position: [Int], button: Int, count: Int) -> [Int] {
-  claim result.size == door.dials.size
-  claim every dial in 0..door.dials.size {
-    result[dial] == ((position.get(dial) else 0) + count * door.turn(button, dial)).floor_mod(
-      door.dials[dial].size
-    )
-  }
-
-  range_list(0, door.dials.size).map(
-    dial => ((position.get(dial) else 0) + count * door.turn(button, dial)).floor_mod(
-      door.dials[dial].size
-    )
-  )
-}
-
 // Arriving here after `spent` presses is too late, or no better than a visit that was followed up.
 spec fn is_covered(visits: Map<Position, Visit>, position: [Int], spent: Int, bound: Int) -> Bool {
   spent >= bound
@@ -54,93 +39,6 @@ spec fn is_exhausted(plan: Plan, visits: [Map<Position, Visit>], level: Int, bou
           bound,
         ))
   }
-}
-
-// The presses take the dials from this position to the goal.
-spec fn finishes(door: Door, position: [Int], presses: [Int]) -> Bool {
-  position.size == door.dials.size and every dial in 0..door.dials.size {
-    0 <= position[dial] < door.dials[dial].size
-      and (position[dial] + door.turned(presses, dial)).floor_mod(door.dials[dial].size)
-        == door.dials[dial].goal
-  }
-}
-
-// Takes `count` presses of one button out of a list.
-spec fn fewer(presses: [Int], button: Int, count: Int) -> [Int] {
-  last = presses.last() else return []
-  earlier = presses[..presses.size - 1]
-  if last == button and count > 0 {
-    fewer(earlier, button, count - 1)
-  } else {
-    fewer(earlier, button, count) + [last]
-  }
-}
-
-proof fn fewer_is_a_part(presses: [Int], button: Int, count: Int) {
-  require 0 <= count <= presses.count_of(button)
-  claim fewer(presses, button, count).size == presses.size - count
-  claim every kept in fewer(presses, button, count) { presses.has(kept) }
-
-  if presses.last() is some(last) {
-    fewer_is_a_part(
-      presses[..presses.size - 1],
-      button,
-      if last == button and count > 0 { count - 1 } else { count },
-    )
-  }
-}
-
-proof fn fewer_turns_less(door: Door, presses: [Int], button: Int, count: Int, dial: Int) {
-  require 0 <= count <= presses.count_of(button)
-  claim door.turned(presses, dial)
-    == count * door.turn(button, dial) + door.turned(fewer(presses, button, count), dial)
-
-  if presses.last() is some(last) {
-    fewer_turns_less(
-      door,
-      presses[..presses.size - 1],
-      button,
-      if last == button and count > 0 { count - 1 } else { count },
-      dial,
-    )
-  }
-}
-
-// Some of a button's presses can be made first.
-proof fn press_first(door: Door, position: [Int], presses: [Int], button: Int, count: Int) {
-  require finishes(door, position, presses), 0 <= count <= presses.count_of(button)
-  claim finishes(door, moved(door, position, button, count), fewer(presses, button, count))
-
-  rest = fewer(presses, button, count)
-  prove every dial in 0..door.dials.size {
-    (moved(door, position, button, count)[dial] + door.turned(rest, dial)).floor_mod(
-      door.dials[dial].size
-    ) == door.dials[dial].goal
-  } by {
-    fewer_turns_less(door, presses, button, count, dial)
-  }
-}
-
-proof fn last_press_first(door: Door, position: [Int], presses: [Int]) {
-  require finishes(door, position, presses), presses.size > 0
-  claim finishes(
-    door,
-    moved(door, position, presses[presses.size - 1], 1),
-    presses[..presses.size - 1],
-  )
-
-  last = presses[presses.size - 1]
-  earlier = presses[..presses.size - 1]
-  prove every dial in 0..door.dials.size {
-    (moved(door, position, last, 1)[dial] + door.turned(earlier, dial)).floor_mod(
-      door.dials[dial].size
-    ) == door.dials[dial].goal
-  }
-}
-
-proof fn nothing_left(door: Door, position: [Int], presses: [Int]) {
-  require finishes(door, position, presses), presses.size == 0
-  claim position == door.goal()
 }
 
 // Only the stage's own button moves its total.
