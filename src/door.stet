@@ -1,5 +1,5 @@
 // A door, and what pressing its buttons does.
-part proofs/door, proofs/finishing, proofs/tally
+part proofs/door, proofs/finishing, proofs/tally, proofs/ways
 
 import big { Integer }
 import ./numbers { lcm, modulo, whole }
@@ -152,6 +152,10 @@ pub fn Door.press(self, from: [Int], button: Size, count: Integer) -> Position {
 // Returns where the dials were, if one press of this button left them at `to`.
 pub fn Door.before_press(self, to: [Int], button: Size) -> Position {
   require to.size == @dials.size, button < @buttons.size
+  claim result.size == @dials.size
+  claim every dial in 0..@dials.size {
+    result[dial] == (to[dial] - @turn(button, dial)).floor_mod(@dials[dial].size)
+  }
 
   turns = @buttons[button].turns
   List.filled_by(@dials.size, at => {

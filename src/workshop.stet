@@ -29,6 +29,7 @@ pub fn study(
   // Each paragraph is about the designer's own door, but for the one that opens the rewired door.
   claim before report.obstacle(shown, _) { shown == door }
   claim before report.share(shown, _) { shown == door }
+  claim before report.difficulty(rows) { rows.door == door }
   claim before report.idle_combinations(shown, _) { shown == door }
   claim before report.rescue(shown, _) { shown == door }
   claim before report.solution(subject, shown, _) {

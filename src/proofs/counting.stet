@@ -88,3 +88,117 @@ pub proof fn count_by_pairing(limits: [Int], pair: fn([Int]) -> [Int], passes: f
     prove lines.items[steps_to(a.items, limits)] == pair(a.items)
   }
 }
+
+// `mirror` matches the lists that pass one test with those that pass the other, and undoes itself.
+pub proof fn count_by_mirror(
+  count: Int,
+  mirror: fn([Int]) -> [Int],
+  known: fn([Int]) -> Bool,
+  passes: fn([Int]) -> Bool,
+) {
+  require are_exactly(count, known)
+  require every list: Numbers {
+    if known(list.items) {
+      passes(mirror(list.items)) and mirror(mirror(list.items)) == list.items
+    }
+  }
+
+  require every list: Numbers {
+    if passes(list.items) {
+      known(mirror(list.items)) and mirror(mirror(list.items)) == list.items
+    }
+  }
+
+  claim are_exactly(count, passes)
+
+  prove every lines: Lists {
+    if lines.items.size == count and are_written(lines.items, known) { are_exactly(count, passes) }
+  } by {
+    mirrored = lines.items.map(line => mirror(line))
+    prove every line in lines.items { passes(mirror(line)) and mirror(mirror(line)) == line } by {
+      prove known(Numbers { items: line }.items)
+    }
+
+    prove every list: Numbers {
+      if passes(list.items) { mirrored.has(list.items) }
+    } by {
+      prove lines.items.has(Numbers { items: mirror(list.items) }.items)
+    }
+
+    count_by_writing(mirrored, passes)
+  }
+}
+
+// Whether the lines are the lists that pass the test, each once.
+spec fn are_written(lines: [List<Int>], passes: fn([Int]) -> Bool) -> Bool {
+  lines.all_distinct(line => line)
+    and (every line in lines { passes(line) })
+    and every list: Numbers {
+      if passes(list.items) { lines.has(list.items) }
+    }
+}
+
+pub proof fn count_by_writing(lines: [List<Int>], passes: fn([Int]) -> Bool) {
+  require lines.all_distinct(line => line), every line in lines { passes(line) }
+  require every list: Numbers {
+    if passes(list.items) { lines.has(list.items) }
+  }
+
+  claim are_exactly(lines.size, passes)
+
+  prove Lists { items: lines }.items == lines
+}
+
+proof fn filter_stays_distinct(lines: [List<Int>], keeps: fn([Int]) -> Bool) {
+  require lines.all_distinct(line => line)
+  claim lines.filter(line => keeps(line)).all_distinct(line => line)
+
+  if not lines.is_empty() { filter_stays_distinct(lines[..lines.size - 1], keeps) }
+}
+
+// Each list that passes `whole` passes just one of `part` and `rest`.
+pub proof fn count_the_rest(
+  count: Int,
+  whole: fn([Int]) -> Bool,
+  fewer: Int,
+  part: fn([Int]) -> Bool,
+  rest: fn([Int]) -> Bool,
+) {
+  require are_exactly(count, whole), are_exactly(fewer, part)
+  require every list: Numbers {
+    whole(list.items) == (part(list.items) or rest(list.items))
+      and not (part(list.items) and rest(list.items))
+  }
+
+  claim are_exactly(count - fewer, rest)
+
+  prove every all: Lists {
+    every few: Lists {
+      if all.items.size == count
+          and are_written(all.items, whole)
+          and few.items.size == fewer
+          and are_written(few.items, part) {
+        are_exactly(count - fewer, rest)
+      }
+    }
+  } by {
+    inside = all.items.filter(line => part(line))
+    outside = all.items.filter(line => rest(line))
+    prove every line in all.items {
+      part(line) != rest(line) and (if part(line) { few.items.has(line) })
+    } by {
+      prove whole(Numbers { items: line }.items)
+    }
+
+    prove every line in few.items { inside.has(line) } by {
+      prove whole(Numbers { items: line }.items)
+    }
+
+    filter_stays_distinct(all.items, part)
+    filter_stays_distinct(all.items, rest)
+    pigeonhole(inside, line => line, few.items)
+    pigeonhole(few.items, line => line, inside)
+    prove inside.size + outside.size == count
+    count_by_writing(outside, rest)
+  }
+}

@@ -1,0 +1,102 @@
+// What it means for a start to take N presses, and how that changes with each press.
+part of door
+
+// Whether these presses of the door's buttons would open it, if it began at `start`.
+pub spec fn Door.is_way(self, start: [Int], presses: [Int]) -> Bool {
+  @has_buttons(presses) and finishes(self, start, presses)
+}
+
+pub spec fn Door.opens_from(self, start: [Int]) -> Bool {
+  any play: Play { @is_way(start, play.presses) }
+}
+
+pub spec fn Door.opens_in(self, start: [Int], length: Int) -> Bool {
+  any play: Play { @is_way(start, play.presses) and play.presses.size == length }
+}
+
+pub spec fn Door.needs_from(self, start: [Int], length: Int) -> Bool {
+  every play: Play {
+    if @is_way(start, play.presses) { play.presses.size >= length }
+  }
+}
+
+// The start opens the door in this many presses, and in no fewer.
+pub spec fn Door.takes(self, start: [Int], length: Int) -> Bool {
+  @opens_in(start, length) and @needs_from(start, length)
+}
+
+// Whether each dial is at one of its own positions.
+pub spec fn Door.is_position(self, position: [Int]) -> Bool {
+  position.size == @dials.size and every at, dial in @dials { 0 <= position[at] < dial.size }
+}
+
+// From the door's own start, finishing is just what replaying the presses one at a time shows.
+pub proof fn finishing_is_opening(door: Door, presses: [Int]) {
+  claim finishes(door, door.start(), presses) == door.is_opened_by(presses)
+
+  prove every at, dial in door.dials {
+    door.replay(presses, at) == (dial.start + door.turned(presses, at)).floor_mod(dial.size)
+  } by {
+    replay_is_a_sum(door, presses, at)
+  }
+}
+
+pub proof fn moving_back(door: Door, position: [Int], button: Int, count: Int) {
+  require door.is_position(position)
+  claim moved(door, moved(door, position, button, count), button, -count) == position
+
+  prove every at, dial in door.dials {
+    moved(door, moved(door, position, button, count), button, -count)[at] == position[at]
+  } by {
+    turn = count * door.turn(button, at)
+    numbers.reduce_before_adding(position[at] + turn, -turn, dial.size)
+  }
+}
+
+// A way from where some presses lead is a way from where they began, with those presses added.
+pub proof fn way_from_before(door: Door, start: [Int], button: Int, count: Int, presses: [Int]) {
+  require door.is_position(start), 0 <= button < door.buttons.size, count >= 0
+  require door.is_way(moved(door, start, button, count), presses)
+  claim door.opens_in(start, presses.size + count)
+
+  longer = Play { presses: presses + repeated(button, count) }
+  prove every at, dial in door.dials {
+    (start[at] + door.turned(longer.presses, at)).floor_mod(dial.size) == dial.goal
+  } by {
+    repeated_turns(door, button, count, at)
+    prove door.turned(longer.presses, at)
+      == door.turned(presses, at) + count * door.turn(button, at)
+    numbers.reduce_before_adding(
+      start[at] + count * door.turn(button, at),
+      door.turned(presses, at),
+      dial.size,
+    )
+  }
+
+  repeated_turns(door, button, count, 0)
+  prove door.is_way(start, longer.presses)
+}
+
+proof fn repeated_turns(door: Door, button: Int, times: Int, dial: Int) {
+  require times >= 0
+  claim repeated(button, times).size == times
+  claim every pressed in repeated(button, times) { pressed == button }
+  claim door.turned(repeated(button, times), dial) == times * door.turn(button, dial)
+
+  if times > 0 { repeated_turns(door, button, times - 1, dial) }
+}
+
+// Each press saves at most one.
+pub proof fn pressing_saves_little(door: Door, start: [Int], length: Int, button: Int, count: Int) {
+  require door.is_position(start), 0 <= button < door.buttons.size, count >= 0
+  require door.needs_from(start, length)
+  claim door.needs_from(moved(door, start, button, count), length - count)
+
+  prove every play: Play {
+    if door.is_way(moved(door, start, button, count), play.presses) {
+      play.presses.size >= length - count
+    }
+  } by {
+    way_from_before(door, start, button, count, play.presses)
+  }
+}
