@@ -7,7 +7,7 @@ import big { Integer }
 import ./counting { Numbers, are_exactly }
 import ./door {
   Counts, Door, Play, Position, fewer, fewer_is_a_part, finishes, moved, moving_back, nothing_left,
-  press_first, pressing_saves_little, replay_is_a_sum, way_from_before,
+  press_first, pressing_saves_little, real_presses_finish, replay_is_a_sum, way_from_before,
 }
 import ./idle { Idle, reaches_exactly }
 import ./numbers { whole }
@@ -89,6 +89,7 @@ fn add_row(edit taken: Map<Position, Int>, row: Row, presses: Int) {
 
 // The presses that the hardest start takes, if it has been counted.
 pub fn Rows.hardest(self) -> Int? {
+  claim (result is not none) == (@more.value() == 0)
   claim if result is some(length) { is_hardest(@door, length) and length == @counts.size - 1 }
 
   prove row_has_exactly(@door, @counts.size - 1, @counts[@counts.size - 1])

@@ -35,6 +35,7 @@ pub fn Door.goal(self) -> Position {
 // The same door, with only the starts changed.
 pub fn Door.starting_at(self, start: [Int]) -> Door {
   require start.size == @dials.size
+  claim @is_restarted_as(result) and result.start() == start
 
   Door { ..self, dials: List.filled_by(@dials.size, at => Dial { ..@dials[at], start: start[at] }) }
 }
@@ -106,6 +107,15 @@ pub spec fn Door.is_rewired_as(self, rewired: Door, button: Int) -> Bool {
     and rewired.buttons.size == @buttons.size
     and every other in 0..@buttons.size {
       other == button or rewired.buttons[other].turns == @buttons[other].turns
+    }
+}
+
+// Whether `restarted` is this door, but for where its dials start.
+pub spec fn Door.is_restarted_as(self, restarted: Door) -> Bool {
+  restarted.buttons == @buttons
+    and restarted.dials.size == @dials.size
+    and every at, dial in restarted.dials {
+      dial.name == @dials[at].name and dial.size == @dials[at].size and dial.goal == @dials[at].goal
     }
 }
 

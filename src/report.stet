@@ -9,7 +9,7 @@ import ./door_file { signed }
 import ./idle { Idle }
 import ./numbers { whole }
 import ./one_wire
-import ./scramble { Scramble }
+import ./scramble { Scramble, Target }
 import ./share { Share }
 import ./totals { Total, totals_need }
 import ./verdict { Rescue, Solution }
@@ -187,7 +187,9 @@ pub fn difficulty(rows: Rows) -> Text {
   "The starts that can open it, by their shortest solution:\n{table(lines)}{ending}"
 }
 
-pub fn new_starts(outcome: Scramble) -> Text {
+pub fn new_starts(door: Door, target: Target, outcome: Scramble) -> Text {
+  proved require outcome.answers(door, target)
+
   match outcome {
     :found(found) => {
       "To make it take {presses(found.solution.length())} without rewiring, use these lines:\n"

@@ -26,15 +26,20 @@ pub fn study(
 ) -> Study {
   claim result.opens == door.can_be_opened()
 
-  // Each paragraph is about the designer's own door, but for the one that opens the rewired door.
+  // Each paragraph is about the designer's own door, but for those that open a changed one.
   claim before report.obstacle(shown, _) { shown == door }
   claim before report.share(shown, _) { shown == door }
   claim before report.difficulty(rows) { rows.door == door }
   claim before report.idle_combinations(shown, _) { shown == door }
   claim before report.rescue(shown, _) { shown == door }
+  claim before report.new_starts(shown, asked, _) { shown == door and target == asked }
   claim before report.solution(subject, shown, _) {
     if subject == "It" {
       shown == door
+    } else if subject == "The scrambled door" {
+      any report.new_starts(_, _, answer) returned _ {
+        answer is :found(found) and shown == found.door
+      }
     } else {
       any report.rescue(_, found) returned _ { shown == found.door }
     }
@@ -71,9 +76,11 @@ pub fn study(
     paragraphs.push(opening("The rewired door", rescue.door, rescue.solution, replays))
   }
 
-  if scrambled is some(answer) { paragraphs.push(report.new_starts(answer)) }
-  if scrambled is some(:found(found)) {
-    paragraphs.push(opening("The scrambled door", found.door, found.solution, replays))
+  if target is some(wanted) and scrambled is some(answer) {
+    paragraphs.push(report.new_starts(door, wanted, answer))
+    if answer is :found(found) {
+      paragraphs.push(opening("The scrambled door", found.door, found.solution, replays))
+    }
   }
 
   Study { opens: outcome is :opens(_), text: paragraphs.join("\n") }

@@ -180,12 +180,6 @@ proof fn mirror_finishes(door: Door, start: [Int], presses: [Int]) {
   }
 }
 
-// A press of a button that the door doesn't have turns nothing.
-proof fn real_presses_turn_as_far(door: Door, presses: [Int], dial: Int) {
-  claim door.turned(presses.filter(button => 0 <= button < door.buttons.size), dial)
-    == door.turned(presses, dial)
-}
-
 proof fn reached_mirrors_a_start(door: Door, presses: [Int]) {
   claim door.is_position(door.position_after(presses))
   claim door.opens_from(mirrored(door, door.position_after(presses)))
@@ -197,14 +191,7 @@ proof fn reached_mirrors_a_start(door: Door, presses: [Int]) {
 
   mirror_undoes_itself(door, position)
   mirror_finishes(door, mirrored(door, position), presses)
-  real = Play { presses: presses.filter(button => 0 <= button < door.buttons.size) }
-  prove every at in 0..door.dials.size {
-    door.turned(real.presses, at) == door.turned(presses, at)
-  } by {
-    real_presses_turn_as_far(door, presses, at)
-  }
-
-  prove door.is_way(mirrored(door, position), real.presses)
+  real_presses_finish(door, mirrored(door, position), presses)
 }
 
 // As many starts can open the door as there are positions that its own start can reach.

@@ -100,3 +100,47 @@ pub proof fn pressing_saves_little(door: Door, start: [Int], length: Int, button
     way_from_before(door, start, button, count, play.presses)
   }
 }
+
+// What's known about a start is true of the door that's given that start, and the other way round.
+pub proof fn restarting(door: Door, restarted: Door, length: Int) {
+  require door.is_restarted_as(restarted)
+  claim restarted.needs_at_least(length) == door.needs_from(restarted.start(), length)
+
+  prove every play: Play {
+    finishes(door, restarted.start(), play.presses) == restarted.is_opened_by(play.presses)
+  } by {
+    finishing_is_opening(restarted, play.presses)
+    prove every dial in 0..door.dials.size {
+      restarted.turned(play.presses, dial) == door.turned(play.presses, dial)
+    }
+  }
+}
+
+// Presses that open the door still do when those of buttons that it doesn't have are left out.
+pub proof fn own_start_has_a_way(door: Door, presses: [Int]) {
+  require door.is_opened_by(presses)
+  claim door.opens_from(door.start())
+
+  finishing_is_opening(door, presses)
+  real_presses_finish(door, door.start(), presses)
+}
+
+// A press of a button that the door doesn't have turns nothing.
+proof fn real_presses_turn_as_far(door: Door, presses: [Int], dial: Int) {
+  claim door.turned(presses.filter(button => 0 <= button < door.buttons.size), dial)
+    == door.turned(presses, dial)
+}
+
+pub proof fn real_presses_finish(door: Door, start: [Int], presses: [Int]) {
+  require finishes(door, start, presses)
+  claim door.opens_from(start)
+
+  real = Play { presses: presses.filter(button => 0 <= button < door.buttons.size) }
+  prove every at in 0..door.dials.size {
+    door.turned(real.presses, at) == door.turned(presses, at)
+  } by {
+    real_presses_turn_as_far(door, presses, at)
+  }
+
+  prove door.is_way(start, real.presses)
+}
