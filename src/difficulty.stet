@@ -6,8 +6,8 @@ part proofs/difficulty
 import big { Integer }
 import ./counting { Numbers, are_exactly }
 import ./door {
-  Counts, Door, Play, Position, fewer, fewer_is_a_part, finishes, moved, moving_back, nothing_left,
-  press_first, pressing_saves_little, real_presses_finish, replay_is_a_sum, way_from_before,
+  Counts, Door, Play, Position, fewer, fewer_is_a_part, finishes, moved, moving_back, press_first,
+  pressing_saves_little, real_presses_finish, replay_is_a_sum, way_from_before,
 }
 import ./idle { Idle, reaches_exactly }
 import ./numbers { whole }
@@ -59,9 +59,9 @@ pub fn Rows.of(idle: Idle, limit: Int) -> Rows {
   row[door.goal()] = 0
   proof first_row(door, row)
   while not row.is_empty() {
+    // The row holds just the starts that take this many presses, and `taken` all that take fewer.
     invariant is_row(door, row, counts.size)
     invariant are_taken(door, taken, counts.size) and has_all_below(door, taken, counts.size)
-    invariant every length, count in counts { count > 0 and row_has_exactly(door, length, count) }
     invariant counts.size > 0 or row.size > 0
 
     proof count_row(door, row, counts.size)
@@ -109,8 +109,6 @@ pub fn Rows.most_scrambled(self, presses: Int) -> Position {
 
   var best: (Int, Position)? = none
   for start, taken in @taken {
-    invariant if best is some((_, chosen)) { @door.takes(chosen, presses) }
-
     if taken != presses { continue }
     rank = (dials_on_goal(@door, start), copy start)
     if best is some(earlier) and earlier <= rank { continue }
@@ -155,7 +153,6 @@ fn next_row(door: Door, row: Row, taken: Map<Position, Int>, rows: Size, room: I
 
   var next = Row()
   for button in 0..door.buttons.size {
-    invariant every start, earliest in next { earliest <= button and door.takes(start, rows) }
     invariant every done in 0..button {
       every position, earliest in row { is_tried(door, taken, next, position, earliest, done) }
     }

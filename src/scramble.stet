@@ -1,5 +1,4 @@
 // Moves a door's start, so that it takes as many presses as the designer asks for.
-import ./counting { Numbers }
 import ./difficulty { Rows, is_hardest }
 import ./door {
   Counts, Door, Play, Position, moved, own_start_has_a_way, pressing_saves_little, restarting,
@@ -114,7 +113,6 @@ proof fn none_is_harder(door: Door, solution: Solution, hardest: Int) {
   }
 
   restarting(door, door, solution.at_least.value())
-  prove door.opens_from(Numbers { items: door.start() }.items)
 }
 
 fn from_row(rows: Rows, own: Solution?, presses: Int) -> Scrambled {
@@ -143,7 +141,6 @@ fn part_way(door: Door, shortest: Solution, presses: Int) -> Scrambled {
   var start = door.start(), left = shortest.counts, extra = shortest.length().sub_int(presses)
   for button, edit count in left {
     invariant door.is_position(start) and door.needs_from(start, presses + extra.value())
-    invariant extra.value() >= 0 and every later in button..left.size { left[later].value() >= 0 }
 
     made = if is_less(count, extra) { copy count } else { copy extra }
     proof pressing_saves_little(door, start, presses + extra.value(), button, made.value())

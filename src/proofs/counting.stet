@@ -115,9 +115,6 @@ pub proof fn count_by_mirror(
     if lines.items.size == count and are_written(lines.items, known) { are_exactly(count, passes) }
   } by {
     mirrored = lines.items.map(line => mirror(line))
-    prove every line in lines.items { passes(mirror(line)) and mirror(mirror(line)) == line } by {
-      prove known(Numbers { items: line }.items)
-    }
 
     prove every list: Numbers {
       if passes(list.items) { mirrored.has(list.items) }
@@ -145,8 +142,6 @@ pub proof fn count_by_writing(lines: [List<Int>], passes: fn([Int]) -> Bool) {
   }
 
   claim are_exactly(lines.size, passes)
-
-  prove Lists { items: lines }.items == lines
 }
 
 proof fn filter_stays_distinct(lines: [List<Int>], keeps: fn([Int]) -> Bool) {
@@ -186,19 +181,13 @@ pub proof fn count_the_rest(
     outside = all.items.filter(line => rest(line))
     prove every line in all.items {
       part(line) != rest(line) and (if part(line) { few.items.has(line) })
-    } by {
-      prove whole(Numbers { items: line }.items)
-    }
-
-    prove every line in few.items { inside.has(line) } by {
-      prove whole(Numbers { items: line }.items)
     }
 
     filter_stays_distinct(all.items, part)
-    filter_stays_distinct(all.items, rest)
+
+    // Each of these holds all of the other's lines, so they're as long as each other.
     pigeonhole(inside, line => line, few.items)
     pigeonhole(few.items, line => line, inside)
-    prove inside.size + outside.size == count
     count_by_writing(outside, rest)
   }
 }

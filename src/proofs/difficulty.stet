@@ -62,17 +62,6 @@ proof fn first_row(door: Door, row: Row) {
   require every start, _ in row { start == door.goal() }
   require holds_by(row, door.goal(), 0)
   claim is_row(door, row, 0)
-
-  prove door.is_way(door.goal(), Play { presses: [] }.presses)
-  prove every start: Numbers {
-    every play: Play {
-      if door.is_way(start.items, play.presses) and play.presses.size == 0 {
-        start.items == door.goal()
-      }
-    }
-  } by {
-    nothing_left(door, start.items, play.presses)
-  }
 }
 
 proof fn new_start(
@@ -96,8 +85,6 @@ proof fn new_start(
   } by {
     way_from_before(door, start.items, button, 1, play.presses)
   }
-
-  prove door.needs_from(start.items, length + 1)
 }
 
 // A shortest solution's latest button leads into the row before, with no later button left to
@@ -122,8 +109,6 @@ proof fn none_is_skipped(
   claim holds_by(next, start, latest(presses))
 
   button = latest(presses)
-  prove presses.has(button) by { prove 0 <= presses[0] <= button }
-  prove 0 <= button < door.buttons.size and presses.count_of(button) >= 1
   after = Numbers { items: moved(door, start, button, 1) }
   rest = Play { presses: fewer(presses, button, 1) }
   press_first(door, start, presses, button, 1)
@@ -132,7 +117,6 @@ proof fn none_is_skipped(
   moving_back(door, start, button, 1)
   prove door.is_way(after.items, rest.presses)
   prove latest(rest.presses) <= button
-  prove holds_by(row, after.items, latest(rest.presses))
   prove not holds(taken, start)
 }
 
@@ -149,21 +133,11 @@ spec fn mirrored(door: Door, position: [Int]) -> [Int] {
   })
 }
 
-proof fn mirror_undoes_itself(door: Door, position: [Int]) {
-  require door.is_position(position)
-  claim mirrored(door, mirrored(door, position)) == position
-
-  prove every at in 0..door.dials.size {
-    mirrored(door, mirrored(door, position))[at] == position[at]
-  }
-}
-
 proof fn same_turn(from: Int, turned: Int, start: Int, goal: Int, size: Int) {
   require 0 <= goal < size
   claim ((from + turned).floor_mod(size) == goal)
     == ((start + turned).floor_mod(size) == (start + goal - from).floor_mod(size))
 
-  numbers.remainder_is_kept(goal, from + turned - goal, size)
   numbers.remainder_is_kept(start + goal - from, from + turned - goal, size)
 }
 
@@ -185,11 +159,8 @@ proof fn reached_mirrors_a_start(door: Door, presses: [Int]) {
   claim door.opens_from(mirrored(door, door.position_after(presses)))
 
   position = door.position_after(presses)
-  prove every at, dial in door.dials { 0 <= position[at] < dial.size } by {
-    replay_is_a_sum(door, presses, at)
-  }
+  prove every at, dial in door.dials { 0 <= position[at] < dial.size }
 
-  mirror_undoes_itself(door, position)
   mirror_finishes(door, mirrored(door, position), presses)
   real_presses_finish(door, mirrored(door, position), presses)
 }
@@ -205,7 +176,6 @@ proof fn starts_match_positions(door: Door, count: Int) {
       and mirrored(door, mirrored(door, position)) == position
   } by {
     reached_mirrors_a_start(door, play.presses)
-    mirror_undoes_itself(door, door.position_after(play.presses))
   }
 
   prove every start: Numbers {
@@ -217,7 +187,6 @@ proof fn starts_match_positions(door: Door, count: Int) {
     }
   } by {
     mirror_finishes(door, start.items, play.presses)
-    mirror_undoes_itself(door, start.items)
   }
 
   counting.count_by_mirror(

@@ -44,13 +44,6 @@ pub proof fn finishing_is_opening(door: Door, presses: [Int]) {
 pub proof fn moving_back(door: Door, position: [Int], button: Int, count: Int) {
   require door.is_position(position)
   claim moved(door, moved(door, position, button, count), button, -count) == position
-
-  prove every at, dial in door.dials {
-    moved(door, moved(door, position, button, count), button, -count)[at] == position[at]
-  } by {
-    turn = count * door.turn(button, at)
-    numbers.reduce_before_adding(position[at] + turn, -turn, dial.size)
-  }
 }
 
 // A way from where some presses lead is a way from where they began, with those presses added.
@@ -66,11 +59,6 @@ pub proof fn way_from_before(door: Door, start: [Int], button: Int, count: Int, 
     repeated_turns(door, button, count, at)
     prove door.turned(longer.presses, at)
       == door.turned(presses, at) + count * door.turn(button, at)
-    numbers.reduce_before_adding(
-      start[at] + count * door.turn(button, at),
-      door.turned(presses, at),
-      dial.size,
-    )
   }
 
   repeated_turns(door, button, count, 0)
