@@ -175,7 +175,7 @@ pub fn share(door: Door, found: Share) -> Text {
 
 pub fn difficulty(rows: Rows) -> Text {
   var lines: List<List<Text>> = [["", "starts"]]
-  for taken, count in rows.counts { lines.push([presses(whole(taken)), count.with_commas()]) }
+  for taken, count in rows.counts { lines.push([presses(whole(taken)), number(whole(count))]) }
   if not rows.more.is_zero() { lines.push(["more", number(rows.more)]) }
 
   ending = if rows.hardest() is some(most) {
@@ -196,7 +196,7 @@ pub fn new_starts(door: Door, target: Target, outcome: Scramble) -> Text {
         + found.door.dials.map(dial => "  {door_file.dial_line(dial)}\n").join("")
     }
     :too_many(asked, hardest) => {
-      "No start takes {presses(whole(asked))}: the hardest takes {hardest.with_commas()}.\n"
+      "No start takes {presses(whole(asked))}: the hardest takes {number(whole(hardest))}.\n"
     }
     :not_found(asked) => "No start that takes {presses(whole(asked))} was found. {looks_further}\n"
     :hardest_not_found => hardest_not_found

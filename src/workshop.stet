@@ -45,6 +45,13 @@ pub fn study(
     }
   }
 
+  // If the door has a solution of its own, a scramble gets the chance to use it.
+  claim before scramble.scramble(_, own, _) {
+    any verdict.decide(decided, _, _) returned found {
+      decided == door and (if found is :opens(solution) { own == solution })
+    }
+  }
+
   limit = search_limit else default_search_limit(door)
   diagonal = Diagonal.of(door)
   outcome = verdict.decide(door, diagonal, limit)
