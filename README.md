@@ -8,6 +8,7 @@ the door's whole-number equations, and reports:
 - the combinations of presses that change nothing
 - for an impossible door, a weighted total of the dials whose remainder no button can alter, and a
   small wiring change that rescues it
+- if you ask, how hard the door can be, and a start that's as hard as you want
 
 ## Running it
 Build it with `stet build`, which writes tmp/main. Then describe a door:
@@ -76,6 +77,44 @@ takes up to about 10 seconds if its sizes are up to 10,000, and one with 500 of 
 if they're up to 100. With larger sizes, such doors can take minutes or longer. Hundreds of
 buttons or more are slow even with few dials.
 
+## Choosing how hard it is
+A start **takes** N presses if its shortest solution has N. Two options help to choose one, alone or
+together. Both use the door's own goal and wiring, so they can also save an impossible door without
+touching a wire. The exit code still speaks of the door in the file.
+
+    tmp/main --difficulty --scramble 4 /tmp/observatory
+
+`--difficulty` adds a table:
+
+    The starts that can open it, by their shortest solution:
+                 starts
+      0 presses       1
+      1 press         2
+      2 presses       3
+      3 presses       3
+      4 presses       2
+      5 presses       1
+    The hardest start takes 5 presses.
+
+`--scramble N` ends the report with a start that takes N presses. N is a whole number from 0 to
+2^63 - 1, or `hardest`.
+
+    To make it take 4 presses without rewiring, use these lines:
+      dial sun size 4 start 2 goal 1
+      dial moon size 6 start 4 goal 3
+
+    The scrambled door opens in 4 presses, in any order:
+      red ×3, blue ×1
+    That's the shortest: every way with fewer presses has been ruled out.
+
+Both count whole rows, up to a **limit of 1,000,000 starts**, or the number given to `--search`. On
+a door with more than 20 dials the default is 30,000,000 ÷ (dials + 10), to keep to about 500 MB.
+A studio door takes less than about ten seconds with both options.
+
+If starts are left over, a last row, `more`, gives their number, and the hardest start isn't found.
+Nor is one past the counted rows, unless the door's own solution is called shortest and has N
+presses or more. A door with few buttons can have as many rows as starts, so a million lines.
+
 ## What's proved and what's tested
 The solver isn't proved. Instead its answers are **checked on every run**, before anything is
 printed, and each check is **proved** to be enough for any door and any number of presses, against a
@@ -100,12 +139,24 @@ answer. So if there's a report, this is true of the figures that it was written 
   button, any turns and any number of presses. A studio door's rescue always says either that, or
   that no smaller change to one wire would do.
 
+Counting the rows is **proved** outright, and needs no check:
+
+- Each row's count is exactly the number of starts that take that many presses, and `more` is
+  exactly the number of other starts that can open the door. They add up to the number of positions
+  that can be reached.
+- When the report says what the hardest start takes, some start takes that, and no start that can
+  open the door takes more.
+- A scrambled door differs only in its starts, and nothing opens it in fewer than the presses that
+  were asked for. That its solution opens it in just that many is checked on every run.
+- `--scramble N` never answers without a start if N is a counted row, or if the door's own solution
+  is called shortest and has N presses or more.
+
 The proofs begin with the door that was read from the file, and **stop at the wording**. It's proved
 that the solution, total, share, combinations and rescue that are handed over to be worded have
-passed their checks, for that door or its rewiring. It's proved that "That's the shortest", "No
-smaller change" and "No change to fewer wires" are only picked when they're true, and that a count
-is written with the right digits. Putting those pieces together into lines and tables is only
-tested.
+passed their checks, for that door or its rewiring, and that the rows and the scramble are that
+door's too. It's proved that "That's the shortest", "No smaller change" and "No change to fewer
+wires" are only picked when they're true, and that a count is written with the right digits.
+Putting those pieces together into lines and tables is only tested.
 
 These are **only tested**:
 
@@ -123,12 +174,14 @@ These are **only tested**:
   wires. Tests compare them with a model that tries every choice, on doors of up to 7 dials for
   totals and 6 for rescues.
 - Which total and which rescue of several wires a larger door gets.
+- Where counting the rows stops, and which start of a row is chosen. Tests compare them with a model
+  that tries every start, on doors of up to 3 dials.
 
 ## The code
 src/door.stet says what presses do, and src/diagonal.stet solves the equations. src/verdict.stet
 puts each answer through its check, which is in door.stet, totals.stet or plan.stet. src/idle.stet
 checks the combinations and counts the positions, and src/one_wire.stet rules out smaller changes.
 For a studio door, src/explain.stet looks for the fewest dials, and src/few_wires.stet for the
-fewest wires, with src/others.stet to rule out each set of them. The lemmas are in src/proofs/. The
-tests' models are src/model.tests, which tries every press, and src/large_model.tests, which does
-plain arithmetic.
+fewest wires, with src/others.stet to rule out each set of them. src/difficulty.stet counts the
+rows, and src/scramble.stet chooses a start. The lemmas are in src/proofs/. The tests' models are
+src/model.tests, which tries every press, and src/large_model.tests, which does plain arithmetic.
