@@ -1,7 +1,12 @@
 # Notes
 
 ## Open questions about the spec
-None is open. The owner has settled these:
+- Should a rescue say that it's the smallest among the buttons that aren't kept? `--keep` is to
+  report a rescue "in the same form". But if a kept button would do with fewer steps or wires, "No
+  smaller change to one wire would do" or "No change to fewer wires of one button would do" would
+  break rule 7 or 9. On just those doors, the sentence is left out.
+
+The owner has settled these:
 - A press can't be undone. Buttons only go forward, and a solution's length is its presses.
 - The search for a change to one wire stops at 1,000 steps, even if more steps would do.
 - When the search for a shortest solution runs out, the best one found and an honest bound are
@@ -25,6 +30,8 @@ None is open. The owner has settled these:
 11. Every row's count in the difficulty table is exact, and the rows add up to the number of
     positions that can be reached.
 12. When the report says what the hardest start takes, no start that can open the door takes more.
+13. A kept button is never rewired.
+14. Unless every button is kept, an impossible door gets a rewiring that opens it.
 
 ## Other rules
 - A door needs a dial and a button. A dial may have one position, and a button may turn nothing.
@@ -38,17 +45,21 @@ None is open. The owner has settled these:
 - If a studio door has a total with fewer dials than that one, the fewest are shown. Ties go to the
   earliest dials, compared in file order as in a dictionary.
 - In a total, a name that doesn't begin with a letter, or that has a `×`, is written as `(dial 2)`.
+- `--keep` takes the next argument as a button's exact name, even if it begins with a dash. Each
+  name that the door doesn't have gets a line on standard error.
+- A rescue is chosen as below, from the buttons that aren't kept. Kept ones still count toward a
+  studio door's 16, and in rules 7 and 9. One that only ties with the rescue doesn't break those.
 - A change to one wire is looked for up to 1,000 steps either way. Ties go to the earliest dial,
   then the earliest button, then forward.
 - Steps are counted round the dial, and a changed turn is written without whole laps. So +13 on a
   dial of 4 becomes +2 after one step forward.
-- If one wire won't do, one of the first 32 buttons is rewired so that a single press of it finishes
-  the door. That always works. On a larger door than a studio door, fewer wires may do, and the
-  report doesn't say that none would.
+- If one wire won't do, one of the first 32 buttons that aren't kept is rewired so that a single
+  press of it finishes the door. That always works. On a larger door than a studio door, fewer wires
+  may do, and the report doesn't say that none would.
 - If fewer wires than that would rescue a studio door, the fewest are changed, over all the buttons
-  and any number of presses. Adding or removing a wire counts as changing it. Ties go to the
-  earliest button, then the earliest dials. Then each wire in turn takes the fewest steps that still
-  allow a rescue, forward on a tie.
+  that aren't kept and any number of presses. Adding or removing a wire counts as changing it. Ties
+  go to the earliest button, then the earliest dials. Then each wire in turn takes the fewest steps
+  that still allow a rescue, forward on a tie.
 - For an impossible door, the share and the combinations are those of the door before its rescue,
   and the exit code is 1 even though the rescue opens it.
 - The difficulty table and a scramble use the door's own goal and wiring, before any rescue. The
