@@ -101,6 +101,11 @@ pub spec fn Door.can_be_opened(self) -> Bool {
   any play: Play { @is_opened_by(play.presses) }
 }
 
+// Whether the door has this button, and its name isn't among those of the kept buttons.
+pub spec fn Door.may_rewire(self, button: Int, kept: [Text]) -> Bool {
+  0 <= button < @buttons.size and not kept.has(@buttons[button].name)
+}
+
 // Whether `rewired` is this door, but for how far one button turns the dials.
 pub spec fn Door.is_rewired_as(self, rewired: Door, button: Int) -> Bool {
   rewired.dials == @dials

@@ -14,11 +14,13 @@ pub spec fn wires_changed(door: Door, rewired: Door, button: Int) -> Int {
     .count(dial => rewired.turn(button, dial) != door.turn(button, dial))
 }
 
-// Whether every change to fewer wires of one button leaves the door impossible.
-pub spec fn rescues_need(door: Door, wires: Int) -> Bool {
+// Whether every change to fewer wires of one button that isn't kept leaves the door impossible.
+pub spec fn rescues_need(door: Door, kept: [Text], wires: Int) -> Bool {
   every rewired: Door {
     every button in 0..door.buttons.size {
-      if door.is_rewired_as(rewired, button) and wires_changed(door, rewired, button) < wires {
+      if door.may_rewire(button, kept)
+          and door.is_rewired_as(rewired, button)
+          and wires_changed(door, rewired, button) < wires {
         not rewired.can_be_opened()
       }
     }
@@ -27,18 +29,19 @@ pub spec fn rescues_need(door: Door, wires: Int) -> Bool {
 
 // Of the changes to fewer than `known` wires that open a studio door, returns one with the fewest.
 // Ties go to the earliest button, then the earliest dials, then the fewest steps for each in turn.
-pub fn first_change(door: Door, known: Size) -> Change? {
+pub fn first_change(door: Door, kept: [Text], known: Size) -> Change? {
+  claim if result is some(change) { door.may_rewire(change.button, kept) }
   claim if result is some(change) {
-    rescues_need(door, change.steps.count(step => step != 0))
+    rescues_need(door, kept, change.steps.count(step => step != 0))
   } else {
-    rescues_need(door, known)
+    rescues_need(door, kept, known)
   }
 
   by_button = List.filled_by(door.buttons.size, button => Others.than(door, button))
 
   // A set that would do still would with a wire added, so only the last size is tried in full.
   var best: Wires? = none, size = known
-  while size > 0 and first_wires(door, by_button, size - 1) is some(fewer) {
+  while size > 0 and first_wires(door, kept, by_button, size - 1) is some(fewer) {
     invariant best is not none or size == known
 
     best = fewer
@@ -53,20 +56,22 @@ pub fn first_change(door: Door, known: Size) -> Change? {
 
 type Wires { button: Size, dials: DialSet }
 
-// The first `size` wires of one button that aren't ruled out.
-fn first_wires(door: Door, by_button: [Others], size: Size) -> Wires? {
+// The first `size` wires of one button that aren't ruled out, passing over the kept buttons.
+fn first_wires(door: Door, kept: [Text], by_button: [Others], size: Size) -> Wires? {
   proved require by_button.size == door.buttons.size
   proved require every button, others in by_button { others.button == button }
-  claim if result is none { rescues_need(door, size + 1) }
+  claim if result is some(wires) { door.may_rewire(wires.button, kept) }
+  claim if result is none { rescues_need(door, kept, size + 1) }
 
   sets = dial_sets.of_size(door.dials.size, size)
   for button, others in by_button {
+    if kept.has(door.buttons[button].name) { continue }
     for dials in sets {
       if not others.rule_out(door, dials) { return Wires { button, dials } }
     }
   }
 
-  proof rescues_need_more(door, sets, size)
+  proof rescues_need_more(door, kept, sets, size)
   none
 }
 

@@ -105,3 +105,10 @@ pub fn rows_within(rows: [List<List<Int>>], limit: Int) -> List<List<List<Int>>>
   while kept.size > 1 and kept.sum(row => row.size) > limit { _ = kept.pop() }
   kept
 }
+
+// The names of some of a door's buttons, but never all of them, and in any order.
+pub fn some_buttons(door: Door, seed: u64) -> List<Text> {
+  var rng = random.new(~seed), names = door.buttons.map(button => button.name)
+  rng.shuffle(edit names)
+  copy names[..rng.below(names.size)]
+}

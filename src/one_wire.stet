@@ -38,6 +38,10 @@ spec fn Change.is_on(self, door: Door) -> Bool {
   @button < door.buttons.size and @dial < door.dials.size and @step != 0
 }
 
+spec fn Change.is_allowed(self, door: Door, kept: [Text]) -> Bool {
+  @is_on(door) and door.may_rewire(@button, kept)
+}
+
 spec fn Change.is_useless(self, door: Door) -> Bool {
   every rewired: Door {
     every play: Play {
@@ -56,43 +60,44 @@ spec fn Change.comes_before(self, other: Change) -> Bool {
   @step > other.step
 }
 
-// Whether every change that comes before this one leaves the door impossible.
-pub spec fn Change.is_first(self, door: Door) -> Bool {
-  @is_on(door) and every other: Change {
-    if other.is_on(door) and other.comes_before(self) { other.is_useless(door) }
+// Whether this change is allowed, and every earlier one that's allowed leaves the door impossible.
+pub spec fn Change.is_first(self, door: Door, kept: [Text]) -> Bool {
+  @is_allowed(door, kept) and every other: Change {
+    if other.is_allowed(door, kept) and other.comes_before(self) { other.is_useless(door) }
   }
 }
 
-// Whether every change of up to 1,000 steps to one wire leaves the door impossible.
-pub spec fn is_not_enough(door: Door) -> Bool {
+// Whether every allowed change of up to 1,000 steps to one wire leaves the door impossible.
+pub spec fn is_not_enough(door: Door, kept: [Text]) -> Bool {
   every change: Change {
-    if change.is_on(door) and change.distance() <= 1000 { change.is_useless(door) }
+    if change.is_allowed(door, kept) and change.distance() <= 1000 { change.is_useless(door) }
   }
 }
 
-// The door has to be impossible.
-pub fn first_change(door: Door, diagonal: Diagonal) -> Change? {
-  claim if result is some(change) { change.is_first(door) } else { is_not_enough(door) }
+// The door has to be impossible. The buttons that are named in `kept` are left alone.
+pub fn first_change(door: Door, diagonal: Diagonal, kept: [Text]) -> Change? {
+  claim if result is some(change) { change.is_first(door, kept) } else { is_not_enough(door, kept) }
 
   left_out = dials_left_out(door, diagonal)
   var best: Change? = none, limit = most_steps
   for dial in 0..door.dials.size {
     // Every change to an earlier dial that would come before `best` has been ruled out.
-    invariant is_best_so_far(door, best, limit, dial, 0)
+    invariant is_best_so_far(door, kept, best, limit, dial, 0)
 
     if limit == 0 { break }
     if left_out[dial] { continue }
     ways = Ways.ignoring(door, dial)
     for button in 0..door.buttons.size {
-      invariant is_best_so_far(door, best, limit, dial, button)
+      invariant is_best_so_far(door, kept, best, limit, dial, button)
 
+      if kept.has(door.buttons[button].name) { continue }
       step = ways.smallest_step(door, dial, button, limit) else continue
       best = Change { button, dial, step }
       limit = step.abs() - 1
     }
   }
 
-  proof nothing_comes_first(door, best, limit)
+  proof nothing_comes_first(door, kept, best, limit)
   best
 }
 

@@ -149,7 +149,7 @@ fn assurance(door: Door, found: Rescue) -> Str {
   claim if result == is_smallest {
     found.is_smallest_for(door)
   } else {
-    one_wire.is_not_enough(door)
+    one_wire.is_not_enough(door, [])
   }
 
   claim if result == has_fewest_wires { found.has_fewest_wires_for(door) }

@@ -12,6 +12,7 @@ const most_buttons_tried = 32
 // One button is to turn each dial by `steps` more.
 pub data Rewiring { button: Size, steps: List<Int>, merit: Merit }
 
+// How a rewiring compares with the others of the buttons that aren't kept.
 pub type Merit =
   | fewest_steps  // One wire changes, and no change of fewer steps to one wire would do.
   | fewest_wires  // One wire isn't enough, and no change to fewer wires of one button would do.
@@ -26,18 +27,19 @@ spec fn Rewiring.is_just(self, change: Change) -> Bool {
   }
 }
 
-// The door has to be impossible, and to have a button.
-pub fn propose(door: Door, diagonal: Diagonal) -> Rewiring {
+// The door has to be impossible, and to have a button that isn't named in `kept`.
+pub fn propose(door: Door, diagonal: Diagonal, kept: [Text]) -> Rewiring {
+  claim door.may_rewire(result.button, kept)
   claim if result.merit is :fewest_steps {
-    any change: Change { result.is_just(change) and change.is_first(door) }
+    any change: Change { result.is_just(change) and change.is_first(door, kept) }
   }
 
-  claim if result.merit is not :fewest_steps { one_wire.is_not_enough(door) }
-  claim if result.merit is :fewest_wires { rescues_need(door, result.wire_count()) }
+  claim if result.merit is not :fewest_steps { one_wire.is_not_enough(door, kept) }
+  claim if result.merit is :fewest_wires { rescues_need(door, kept, result.wire_count()) }
   claim if door.is_studio() { result.merit is not :best_effort }
 
-  change = one_wire.first_change(door, diagonal) else {
-    return if door.is_studio() { fewest_wires(door) } else { several_wires(door) }
+  change = one_wire.first_change(door, diagonal, kept) else {
+    return if door.is_studio() { fewest_wires(door, kept) } else { several_wires(door, kept) }
   }
 
   steps = List.filled_by(door.dials.size, at => if at == change.dial { change.step } else { 0 })
@@ -69,29 +71,32 @@ pub fn Rewiring.applied_to(self, door: Door) -> Door {
 }
 
 // Keeps the rewiring that any door would get, unless one with fewer wires would do.
-fn fewest_wires(door: Door) -> Rewiring {
-  claim result.merit is :fewest_wires and rescues_need(door, result.wire_count())
+fn fewest_wires(door: Door, kept: [Text]) -> Rewiring {
+  claim door.may_rewire(result.button, kept)
+  claim result.merit is :fewest_wires and rescues_need(door, kept, result.wire_count())
 
-  first = several_wires(door)
-  fewer = few_wires.first_change(door, first.wire_count())
+  first = several_wires(door, kept)
+  fewer = few_wires.first_change(door, kept, first.wire_count())
     else return Rewiring { ..first, merit: :fewest_wires }
 
   Rewiring { button: fewer.button, steps: fewer.steps, merit: :fewest_wires }
 }
 
-fn several_wires(door: Door) -> Rewiring {
-  claim result.merit is :best_effort
+fn several_wires(door: Door, kept: [Text]) -> Rewiring {
+  claim result.merit is :best_effort and door.may_rewire(result.button, kept)
 
-  choices =
-    List.filled_by(min(door.buttons.size, most_buttons_tried), button => finish_with(door, button))
+  free = List
+    .filled_by(door.buttons.size, button => button)
+    .filter(button => not kept.has(door.buttons[button].name))
+  choices = free.first_items(most_buttons_tried).map(button => finish_with(door, button))
   choices.min_by(choice => (choice.wire_count(), choice.steps.map(step => step.abs()).max() else 0))
-    else panic("a door has a button")
+    else panic("every button is kept")
 }
 
 // Rewires a button so that one press of it does whatever the other buttons can't. That always
 // works.
 fn finish_with(door: Door, button: Size) -> Rewiring {
-  claim result.merit is :best_effort
+  claim result.merit is :best_effort and result.button == button
 
   sizes = door.dials.map(dial => whole(dial.size))
   var others = door.buttons.map(each => each.turns.map(turn => whole(turn)))

@@ -1,13 +1,14 @@
 import ./large_model { has_solution, sets_of_dials, studio_door, tight_door }
-import ./model { can_open, door_of, small_door }
+import ./model { can_open, door_of, small_door, some_buttons }
 
-fn proposal(door: Door) -> Rewiring { propose(door, Diagonal.of(door)) }
+fn proposal(door: Door, kept: [Text] = []) -> Rewiring { propose(door, Diagonal.of(door), kept) }
 
 // Tries every change to every wire, in the order in which NOTES.md breaks ties.
-fn first_change_to_one_wire(door: Door, opens: fn(Door) -> Bool) -> Rewiring? {
+fn first_change_to_one_wire(door: Door, kept: [Text], opens: fn(Door) -> Bool) -> Rewiring? {
   for distance in 1..=(door.dials.map(dial => dial.size).max() else 0) {
     for dial in 0..door.dials.size {
       for button in 0..door.buttons.size {
+        if kept.has(door.buttons[button].name) { continue }
         for step in [distance, -distance] {
           var buttons = door.buttons, steps = List.filled(door.dials.size, 0)
           buttons[button].turns[dial] %= door.dials[dial].size
@@ -24,12 +25,12 @@ fn first_change_to_one_wire(door: Door, opens: fn(Door) -> Bool) -> Rewiring? {
   none
 }
 
-fn expect_first_change(door: Door, opens: fn(Door) -> Bool) {
+fn expect_first_change(door: Door, kept: [Text], opens: fn(Door) -> Bool) {
   if opens(door) { return }
 
-  rewiring = proposal(door)
-  expect opens(rewiring.applied_to(door))
-  if first_change_to_one_wire(door, opens) is some(first) {
+  rewiring = proposal(door, kept)
+  expect opens(rewiring.applied_to(door)) and not kept.has(door.buttons[rewiring.button].name)
+  if first_change_to_one_wire(door, kept, opens) is some(first) {
     expect rewiring == first
   } else {
     expect rewiring.merit == :fewest_wires and rewiring.steps.count(step => step != 0) > 1
@@ -37,11 +38,17 @@ fn expect_first_change(door: Door, opens: fn(Door) -> Bool) {
 }
 
 test "a rewired door opens, and one wire is changed as little as it can be" (seed: u64) {
-  expect_first_change(small_door(seed), can_open)
+  expect_first_change(small_door(seed), [], can_open)
 }
 
 test "the first of the smallest changes is chosen on larger dials too" (seed: u64) {
-  expect_first_change(tight_door(seed), has_solution)
+  expect_first_change(tight_door(seed), [], has_solution)
+}
+
+test "one wire is chosen in the same way from the buttons that aren't kept" (seed: u64) {
+  for door in [small_door(seed), tight_door(seed)] {
+    expect_first_change(door, some_buttons(door, seed), has_solution)
+  }
 }
 
 // Tries every change to these wires of a button, each with the fewest steps first and then forward.
@@ -63,9 +70,10 @@ fn first_steps(door: Door, button: Size, dials: [Int]) -> List<Int>? {
 }
 
 // Tries the fewest wires first, then the earliest button, then the earliest dials.
-fn first_change_to_wires(door: Door) -> (Size, List<Int>) {
+fn first_change_to_wires(door: Door, kept: [Text]) -> (Size, List<Int>) {
   for wires in 1..=door.dials.size {
     for button in 0..door.buttons.size {
+      if kept.has(door.buttons[button].name) { continue }
       for dials in sets_of_dials(door).filter(set => set.size == wires) {
         if first_steps(door, button, dials) is some(steps) { return (button, steps) }
       }
@@ -77,13 +85,14 @@ fn first_change_to_wires(door: Door) -> (Size, List<Int>) {
 
 fn wires_of(steps: [Int]) -> Int { steps.count(step => step != 0) }
 
-fn expect_fewest_wires(door: Door) {
+fn expect_fewest_wires(door: Door, kept: [Text] = []) {
   if has_solution(door) { return }
-  (button, steps) = first_change_to_wires(door)
+  (button, steps) = first_change_to_wires(door, kept)
   if wires_of(steps) == 1 { return }
 
-  rewiring = proposal(door)
-  in_one_press = several_wires(door)
+  rewiring = proposal(door, kept)
+  in_one_press = several_wires(door, kept)
+  expect not kept.has(door.buttons[in_one_press.button].name)
   if wires_of(in_one_press.steps) == wires_of(steps) {
     expect rewiring.button == in_one_press.button and rewiring.steps == in_one_press.steps
   } else {
@@ -96,6 +105,12 @@ test "a studio door gets the first change to the fewest wires, or stays as it is
   expect_fewest_wires(studio_door(seed, 6, [2, 3, 4]))
   expect_fewest_wires(studio_door(seed, 4, [4, 5, 6, 8, 9]))
   expect_fewest_wires(studio_door(seed, 3, [7, 12, 16, 18]))
+}
+
+test "the fewest wires are chosen in the same way from the buttons that aren't kept" (seed: u64) {
+  for door in [studio_door(seed, 6, [2, 3, 4]), studio_door(seed, 4, [4, 5, 6, 8, 9])] {
+    expect_fewest_wires(door, some_buttons(door, seed))
+  }
 }
 
 test "ties go to the earliest dial, then the earliest button, then forward" {
@@ -139,6 +154,16 @@ test "several wires are only changed on one of the first 32 buttons" {
   turns.insert(0, List.filled(5, 0))
   expect proposal(door_of(dials, turns))
     == Rewiring { button: 0, steps: [0, 0, -3, -3, -3], merit: :best_effort }
+}
+
+test "kept buttons don't count toward the first 32" {
+  // As above, only the last button can do with two wires. It's the 34th.
+  door = door_of(List.filled(5, (7, 1)), List.filled(33, List.filled(5, 0)) + [[2, 2, 1, 1, 1]])
+  expect proposal(door, ["b0", "b20"])
+    == Rewiring { button: 33, steps: [-1, -1, 0, 0, 0], merit: :best_effort }
+  expect proposal(door, ["b0", "b0"])
+    == Rewiring { button: 1, steps: [0, 0, -3, -3, -3], merit: :best_effort }
+  expect proposal(door, List.filled_by(32, button => "b{button}") + ["b33"]).button == 32
 }
 
 test "only a studio door is searched for the fewest wires" {

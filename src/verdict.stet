@@ -89,19 +89,19 @@ pub data Rescue { rewiring: Rewiring, door: Door, solution: Solution }
 // Whether one wire has been changed, and no smaller change to any wire would do. Nor would one of
 // the same size that comes first in a tie.
 pub spec fn Rescue.is_smallest_for(self, door: Door) -> Bool {
-  any change: Change { change.makes(door, @door) and change.is_first(door) }
+  any change: Change { change.makes(door, @door) and change.is_first(door, []) }
 }
 
 // Whether no change to fewer wires of any one button would do.
 pub spec fn Rescue.has_fewest_wires_for(self, door: Door) -> Bool {
-  rescues_need(door, wires_changed(door, @door, @rewiring.button))
+  rescues_need(door, [], wires_changed(door, @door, @rewiring.button))
 }
 
 spec fn Rescue.has_its_merit(self, door: Door) -> Bool {
   match @rewiring.merit {
     :fewest_steps => @is_smallest_for(door)
-    :fewest_wires => one_wire.is_not_enough(door) and @has_fewest_wires_for(door)
-    :best_effort => one_wire.is_not_enough(door) and not door.is_studio()
+    :fewest_wires => one_wire.is_not_enough(door, []) and @has_fewest_wires_for(door)
+    :best_effort => one_wire.is_not_enough(door, []) and not door.is_studio()
   }
 }
 
@@ -129,14 +129,14 @@ pub fn rescue(door: Door, diagonal: Diagonal, search_limit: Int) -> Rescue {
   claim if result.rewiring.merit is :fewest_steps {
     result.is_smallest_for(door)
   } else {
-    one_wire.is_not_enough(door)
+    one_wire.is_not_enough(door, [])
   }
 
   // If one wire isn't enough for a studio door, it gets as few as possible.
   claim if result.rewiring.merit is :fewest_wires { result.has_fewest_wires_for(door) }
   claim if door.is_studio() { result.rewiring.merit is not :best_effort }
 
-  rewiring = rewire.propose(door, diagonal)
+  rewiring = rewire.propose(door, diagonal, [])
   rewired = rewiring.applied_to(door)
   :opens(solution) = decide(rewired, Diagonal.of(rewired), search_limit) else {
     panic("the rewired door is still impossible")

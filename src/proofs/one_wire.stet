@@ -40,14 +40,21 @@ spec fn miss_up_to(door: Door, button: Int, dial: Int, distance: Int) -> Bool {
 }
 
 // Of the wires before this dial and button, `best` has the first change that isn't known to miss.
-spec fn is_best_so_far(door: Door, best: Change?, limit: Int, dial: Int, button: Int) -> Bool {
+spec fn is_best_so_far(
+  door: Door,
+  kept: [Text],
+  best: Change?,
+  limit: Int,
+  dial: Int,
+  button: Int,
+) -> Bool {
   (if best is some(found) {
-    found.is_on(door) and found.is_before(dial, button) and limit == found.distance() - 1
+    found.is_allowed(door, kept) and found.is_before(dial, button) and limit == found.distance() - 1
   } else {
     limit == 1000
   })
     and every other: Change {
-      if other.is_on(door) and other.is_before(dial, button) and other.beats(best) {
+      if other.is_allowed(door, kept) and other.is_before(dial, button) and other.beats(best) {
         misses(door, other.button, other.dial, other.step)
       }
     }
@@ -152,12 +159,12 @@ proof fn a_miss_is_useless(door: Door, change: Change) {
   }
 }
 
-proof fn nothing_comes_first(door: Door, best: Change?, limit: Int) {
-  require is_best_so_far(door, best, limit, door.dials.size, 0)
-  claim if best is some(change) { change.is_first(door) } else { is_not_enough(door) }
+proof fn nothing_comes_first(door: Door, kept: [Text], best: Change?, limit: Int) {
+  require is_best_so_far(door, kept, best, limit, door.dials.size, 0)
+  claim if best is some(change) { change.is_first(door, kept) } else { is_not_enough(door, kept) }
 
   prove every other: Change {
-    if other.is_on(door) and other.beats(best) { other.is_useless(door) }
+    if other.is_allowed(door, kept) and other.beats(best) { other.is_useless(door) }
   } by {
     a_miss_is_useless(door, other)
   }
