@@ -67,6 +67,13 @@ pub spec fn Change.is_first(self, door: Door, kept: [Text]) -> Bool {
   }
 }
 
+// Whether every change of fewer steps leaves the door impossible, even one to a kept button.
+pub spec fn Change.is_smallest(self, door: Door) -> Bool {
+  every other: Change {
+    if other.is_on(door) and other.distance() < @distance() { other.is_useless(door) }
+  }
+}
+
 // Whether every allowed change of up to 1,000 steps to one wire leaves the door impossible.
 pub spec fn is_not_enough(door: Door, kept: [Text]) -> Bool {
   every change: Change {
@@ -99,6 +106,14 @@ pub fn first_change(door: Door, diagonal: Diagonal, kept: [Text]) -> Change? {
 
   proof nothing_comes_first(door, kept, best, limit)
   best
+}
+
+// Whether any button would do with fewer steps than this change, which has to open the door.
+pub fn Change.is_outdone(self, door: Door, diagonal: Diagonal) -> Bool {
+  claim result or @is_smallest(door)
+
+  smallest = first_change(door, diagonal, []) else panic("this change would do")
+  smallest.step.abs() < @step.abs()
 }
 
 // For each dial, whether a total leaves it out, and so would still be in the way if it was rewired.

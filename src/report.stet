@@ -127,8 +127,8 @@ fn name_in_formula(name: Str) -> Text {
   if is_plain { name } else { "(dial {name})" }
 }
 
-pub fn rescue(door: Door, found: Rescue) -> Text {
-  proved require found.rescues(door)
+pub fn rescue(door: Door, kept: [Text], found: Rescue) -> Text {
+  proved require found.rescues(door, kept)
 
   before = door.buttons[found.rewiring.button]
   after = found.door.buttons[found.rewiring.button]
@@ -140,21 +140,24 @@ pub fn rescue(door: Door, found: Rescue) -> Text {
   }
 
   text
-    + assurance(door, found)
+    + assurance(door, kept, found)
     + "Its line becomes:\n  {door_file.button_line(door.dials, after)}\n"
 }
 
-fn assurance(door: Door, found: Rescue) -> Str {
-  proved require found.rescues(door)
+// These sentences speak of every button, so they're left out if a kept one would make them false.
+fn assurance(door: Door, kept: [Text], found: Rescue) -> Str {
+  proved require found.rescues(door, kept)
   claim if result == is_smallest {
-    found.is_smallest_for(door)
-  } else {
-    one_wire.is_not_enough(door, [])
+    found.is_smallest_for(door) and found.is_first_for(door, kept)
   }
 
-  claim if result == has_fewest_wires { found.has_fewest_wires_for(door) }
-  claim if door.is_studio() { result == is_smallest or result == has_fewest_wires }
+  claim if result == has_fewest_wires { found.has_fewest_wires_for(door, []) }
+  claim if kept.is_empty() and result != is_smallest { one_wire.is_not_enough(door, []) }
+  claim if kept.is_empty() and door.is_studio() {
+    result == is_smallest or result == has_fewest_wires
+  }
 
+  if found.rewiring.is_outdone { return "" }
   match found.rewiring.merit {
     :fewest_steps => is_smallest
     :fewest_wires => has_fewest_wires

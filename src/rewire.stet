@@ -10,7 +10,14 @@ import ./one_wire { Change }
 const most_buttons_tried = 32
 
 // One button is to turn each dial by `steps` more.
-pub data Rewiring { button: Size, steps: List<Int>, merit: Merit }
+pub data Rewiring {
+  button: Size,
+  steps: List<Int>,
+  merit: Merit,
+
+  // Whether a kept button would do with fewer of the steps or wires that `merit` speaks of.
+  is_outdone: Bool = false,
+}
 
 // How a rewiring compares with the others of the buttons that aren't kept.
 pub type Merit =
@@ -31,19 +38,29 @@ spec fn Rewiring.is_just(self, change: Change) -> Bool {
 pub fn propose(door: Door, diagonal: Diagonal, kept: [Text]) -> Rewiring {
   claim door.may_rewire(result.button, kept)
   claim if result.merit is :fewest_steps {
-    any change: Change { result.is_just(change) and change.is_first(door, kept) }
+    any change: Change {
+      result.is_just(change)
+        and change.is_first(door, kept)
+        and (result.is_outdone or change.is_smallest(door))
+    }
   }
 
   claim if result.merit is not :fewest_steps { one_wire.is_not_enough(door, kept) }
   claim if result.merit is :fewest_wires { rescues_need(door, kept, result.wire_count()) }
+  claim if result.merit is :fewest_wires and not result.is_outdone {
+    rescues_need(door, [], result.wire_count())
+  }
+
   claim if door.is_studio() { result.merit is not :best_effort }
+  claim if kept.is_empty() { not result.is_outdone }
 
   change = one_wire.first_change(door, diagonal, kept) else {
     return if door.is_studio() { fewest_wires(door, kept) } else { several_wires(door, kept) }
   }
 
   steps = List.filled_by(door.dials.size, at => if at == change.dial { change.step } else { 0 })
-  Rewiring { button: change.button, steps, merit: :fewest_steps }
+  is_outdone = not kept.is_empty() and change.is_outdone(door, diagonal)
+  Rewiring { button: change.button, steps, merit: :fewest_steps, is_outdone }
 }
 
 pub fn Rewiring.applied_to(self, door: Door) -> Door {
@@ -74,16 +91,26 @@ pub fn Rewiring.applied_to(self, door: Door) -> Door {
 fn fewest_wires(door: Door, kept: [Text]) -> Rewiring {
   claim door.may_rewire(result.button, kept)
   claim result.merit is :fewest_wires and rescues_need(door, kept, result.wire_count())
+  claim if result.is_outdone {
+    not kept.is_empty()
+  } else {
+    rescues_need(door, [], result.wire_count())
+  }
 
-  first = several_wires(door, kept)
-  fewer = few_wires.first_change(door, kept, first.wire_count())
-    else return Rewiring { ..first, merit: :fewest_wires }
+  var best = several_wires(door, kept)
+  if few_wires.first_change(door, kept, best.wire_count()) is some(fewer) {
+    best = Rewiring { ..best, button: fewer.button, steps: fewer.steps }
+  }
 
-  Rewiring { button: fewer.button, steps: fewer.steps, merit: :fewest_wires }
+  is_outdone =
+    not kept.is_empty() and few_wires.first_change(door, [], best.wire_count()) is not none
+  Rewiring { ..best, merit: :fewest_wires, is_outdone }
 }
 
 fn several_wires(door: Door, kept: [Text]) -> Rewiring {
-  claim result.merit is :best_effort and door.may_rewire(result.button, kept)
+  claim result.merit is :best_effort
+    and not result.is_outdone
+    and door.may_rewire(result.button, kept)
 
   free = List
     .filled_by(door.buttons.size, button => button)
@@ -96,7 +123,7 @@ fn several_wires(door: Door, kept: [Text]) -> Rewiring {
 // Rewires a button so that one press of it does whatever the other buttons can't. That always
 // works.
 fn finish_with(door: Door, button: Size) -> Rewiring {
-  claim result.merit is :best_effort and result.button == button
+  claim result.merit is :best_effort and not result.is_outdone and result.button == button
 
   sizes = door.dials.map(dial => whole(dial.size))
   var others = door.buttons.map(each => each.turns.map(turn => whole(turn)))

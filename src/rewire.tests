@@ -25,13 +25,16 @@ fn first_change_to_one_wire(door: Door, kept: [Text], opens: fn(Door) -> Bool) -
   none
 }
 
+fn steps_of(rewiring: Rewiring) -> Int { rewiring.steps.sum(step => step.abs()) }
+
 fn expect_first_change(door: Door, kept: [Text], opens: fn(Door) -> Bool) {
   if opens(door) { return }
 
   rewiring = proposal(door, kept)
   expect opens(rewiring.applied_to(door)) and not kept.has(door.buttons[rewiring.button].name)
   if first_change_to_one_wire(door, kept, opens) is some(first) {
-    expect rewiring == first
+    of_all = first_change_to_one_wire(door, [], opens) else panic("that change would do")
+    expect rewiring == Rewiring { ..first, is_outdone: steps_of(of_all) < steps_of(first) }
   } else {
     expect rewiring.merit == :fewest_wires and rewiring.steps.count(step => step != 0) > 1
   }
@@ -98,6 +101,9 @@ fn expect_fewest_wires(door: Door, kept: [Text] = []) {
   } else {
     expect rewiring.button == button and rewiring.steps == steps
   }
+
+  (_, of_all) = if kept.is_empty() { (button, steps) } else { first_change_to_wires(door, []) }
+  expect rewiring.is_outdone == (wires_of(of_all) < wires_of(steps))
 }
 
 test "a studio door gets the first change to the fewest wires, or stays as it is" (seed: u64) {

@@ -99,7 +99,7 @@ fn expect_solved_or_rescued(door: Door) {
     :opens(solution) => expect position_after(door, solution.counts) == goal_of(door)
     :impossible(_) => {
       expect not has_solution(door)
-      rescued = rescue(door, Diagonal.of(door), 200)
+      rescued = rescue(door, Diagonal.of(door), [], 200)
       expect position_after(rescued.door, rescued.solution.counts) == goal_of(door)
     }
   }

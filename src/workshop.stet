@@ -23,6 +23,7 @@ pub fn study(
   replays: Bool,
   shows_difficulty: Bool = false,
   target: Target? = none,
+  kept: [Text] = [],
 ) -> Study {
   claim result.opens == door.can_be_opened()
 
@@ -31,7 +32,7 @@ pub fn study(
   claim before report.share(shown, _) { shown == door }
   claim before report.difficulty(rows) { rows.door == door }
   claim before report.idle_combinations(shown, _) { shown == door }
-  claim before report.rescue(shown, _) { shown == door }
+  claim before report.rescue(shown, left_alone, _) { shown == door and left_alone == kept }
   claim before report.new_starts(shown, asked, _) { shown == door and target == asked }
   claim before report.solution(subject, shown, _) {
     if subject == "It" {
@@ -41,7 +42,7 @@ pub fn study(
         answer is :found(found) and shown == found.door
       }
     } else {
-      any report.rescue(_, found) returned _ { shown == found.door }
+      any report.rescue(_, _, found) returned _ { shown == found.door }
     }
   }
 
@@ -78,8 +79,8 @@ pub fn study(
 
   paragraphs.push(report.idle_combinations(door, idle))
   if outcome is :impossible(_) {
-    rescue = verdict.rescue(door, diagonal, limit)
-    paragraphs.push(report.rescue(door, rescue))
+    rescue = verdict.rescue(door, diagonal, kept, limit)
+    paragraphs.push(report.rescue(door, kept, rescue))
     paragraphs.push(opening("The rewired door", rescue.door, rescue.solution, replays))
   }
 

@@ -36,6 +36,58 @@ test "the report on a door with huge dials and turns is true" (seed: u64) {
   _ = expect_true_report(large_model.huge_door(seed), limit: 200, replays: true)
 }
 
+test "a kept button is left alone, and only the rescue changes" (seed: u64) {
+  for door in [
+    model.small_door(seed),
+    large_model.tight_door(seed),
+    large_model.studio_door(seed, 8, [4, 6, 9, 60]),
+    large_model.crowded_door(seed),
+    large_model.huge_door(seed),
+  ] {
+    kept = model.some_buttons(door, seed)
+    plain = study(door, 200, true).text
+    text = study(door, 200, true, kept: kept).text
+    expect text.cut_text("To rescue it").0 == plain.cut_text("To rescue it").0
+
+    :impossible(_, rescue, opening) = reading.read_report(door, text).answer else continue
+    expect not kept.has(rescue.button)
+    expect_true_opening(rewired_by(door, rescue), opening, replays: true)
+
+    // What's said of the rescue has to be as true as if no button was kept.
+    :impossible(_, best, _) = reading.read_report(door, plain).answer else panic("it opens")
+    if rescue.assurance != "" {
+      expect rescue.assurance == best.assurance and rescue.changes.size == best.changes.size
+    }
+  }
+}
+
+// The button that's rewired, how many wires change and what's said of that.
+fn rescue_of(dials: [(Int, Int)], turns: [List<Int>], kept: [Text]) -> (Text, Int, Text) {
+  door = model.door_of(dials, turns)
+  text = study(door, 200, false, kept: kept).text
+  :impossible(_, rescue, _) = reading.read_report(door, text).answer else panic("it opens")
+  (rescue.button, rescue.changes.size, rescue.assurance)
+}
+
+test "a change isn't called the smallest if a kept button would do with fewer steps" {
+  // b0 needs one step. b1 needs as many as the second goal is away.
+  smallest = "No smaller change to one wire would do. "
+  expect rescue_of([(4, 1), (4, 2)], [[0, 0], [1, 0]], []) == ("b0", 1, smallest)
+  expect rescue_of([(4, 1), (4, 2)], [[0, 0], [1, 0]], ["b1"]) == ("b0", 1, smallest)
+  expect rescue_of([(4, 1), (4, 2)], [[0, 0], [1, 0]], ["b0"]) == ("b1", 1, "")
+  expect rescue_of([(4, 1), (4, 1)], [[0, 0], [1, 0]], ["b0"]) == ("b1", 1, smallest)
+}
+
+test "a change isn't said to have the fewest wires if a kept button would do with fewer" {
+  // b0 needs a wire for each dial that's off its goal. b1 has one to take away as well.
+  fewest = "No change to fewer wires of one button would do. "
+  dials: List<(Int, Int)> = [(4, 0), (4, 1), (4, 1)]
+  expect rescue_of(dials[..2], [[0, 0], [1, 0]], ["b0"]) == ("b1", 2, "")
+  expect rescue_of(dials, [[0, 0, 0], [1, 0, 0]], ["b0"]) == ("b1", 3, "")
+  expect rescue_of(dials, [[0, 0, 0], [1, 0, 0]], ["b1"]) == ("b0", 2, fewest)
+  expect rescue_of(dials, [[0, 0, 0], [0, 0, 0]], ["b0"]) == ("b1", 2, fewest)
+}
+
 test "the report is true whatever the dials are called" (seed: u64) {
   pieces = ["x", "x", "月", "1", "2", "-", "×", ".", ",", "(", ")", "(dial"]
   var rng = random.new(seed), door = large_model.tight_door(seed), names = Set<Text>()
@@ -116,6 +168,7 @@ fn expect_true_report(door: Door, limit: Int, replays: Bool) -> (Door, Opening) 
     :opens(opening) => (door, opening)
     :impossible(obstacle, rescue, opening) => {
       expect_true_obstacle(door, obstacle)
+      expect_due_assurance(door, rescue)
       (rewired_by(door, rescue), opening)
     }
   }
@@ -214,6 +267,11 @@ fn rewired_by(door: Door, rescue: Rescue) -> Door {
 
   rewired = door_file.parse(lines.join("\n"))
   expect rewired == Door { ..door, buttons }
+  rewired
+}
+
+// With no button kept, a studio door's rescue always says that nothing less would do.
+fn expect_due_assurance(door: Door, rescue: Rescue) {
   if rescue.assurance == "No smaller change to one wire would do. " {
     expect rescue.changes.size == 1
   } else if door.is_studio() {
@@ -222,6 +280,4 @@ fn rewired_by(door: Door, rescue: Rescue) -> Door {
   } else {
     expect rescue.assurance == ""
   }
-
-  rewired
 }
