@@ -12,16 +12,17 @@ import ./workshop
 //   button red sun+1 moon-1
 data Options {
   file: cli.FileOrDash?,
-  replay: Bool,          // show where the dials point after each button's presses
-  difficulty: Bool,      // count the starts that can open the door, by their shortest solution
-  scramble: Target?,     // give starts that take N presses, or the most if N is hardest
-  search: SearchLimit?,  // keep up to N positions when counting starts or looking for a solution
+  replay: Bool,             // show where the dials point after each button's presses
+  difficulty: Bool,         // count the starts that can open the door, by their shortest solution
+  scramble: Target?,        // give starts that take N presses, or the most if N is hardest
+  keep: List<cli.AnyText>,  // don't rewire this button to rescue the door; give it once for each
+  search: SearchLimit?,     // keep up to N positions when counting starts or looking for a solution
 }
 
 type SearchLimit = Int where it >= 0, "can't be negative"
 
 Options is cli.Cli {
-  file as "FILE", scramble as "--scramble N", search as "--search N"
+  file as "FILE", scramble as "--scramble N", keep as "--keep BUTTON", search as "--search N"
 }
 
 const exit_impossible: u8 = 1
@@ -44,7 +45,16 @@ fn main() -> u8 {
     return complain(exit_bad_input, "{place}{mistake.message}")
   }
 
-  study = workshop.study(door, options.search, options.replay, options.difficulty, options.scramble)
+  kept = options.keep.map(name => name.text())
+  unknown = kept.filter(name => not door.buttons.any(button => button.name == name))
+  for name in unknown {
+    _ = complain(exit_bad_input, "--keep: there's no button {name}")
+  }
+
+  if not unknown.is_empty() { return exit_bad_input }
+
+  study =
+    workshop.study(door, options.search, options.replay, options.difficulty, options.scramble, kept)
   io.with_stdout(print => print(study.text)) catch e {
     return complain(exit_lost_output, "the output is incomplete: {e}")
   }

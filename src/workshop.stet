@@ -17,6 +17,7 @@ fn default_search_limit(door: Door) -> Int { 50_000_000 / (door.dials.size + 30)
 // A million, or fewer on a door with more than 20 dials, so as to need no more memory than that.
 fn default_row_limit(door: Door) -> Int { min(1_000_000, 30_000_000 / (door.dials.size + 10)) }
 
+// A rescue leaves the buttons that are named in `kept` alone.
 pub fn study(
   door: Door,
   search_limit: Int?,
@@ -79,9 +80,13 @@ pub fn study(
 
   paragraphs.push(report.idle_combinations(door, idle))
   if outcome is :impossible(_) {
-    rescue = verdict.rescue(door, diagonal, kept, limit)
-    paragraphs.push(report.rescue(door, kept, rescue))
-    paragraphs.push(opening("The rewired door", rescue.door, rescue.solution, replays))
+    if door.buttons.all(button => kept.has(button.name)) {
+      paragraphs.push(report.no_rescue(door, kept))
+    } else {
+      rescue = verdict.rescue(door, diagonal, kept, limit)
+      paragraphs.push(report.rescue(door, kept, rescue))
+      paragraphs.push(opening("The rewired door", rescue.door, rescue.solution, replays))
+    }
   }
 
   if target is some(wanted) and scrambled is some(answer) {
