@@ -15,7 +15,7 @@ data Options {
   replay: Bool,             // show where the dials point after each button's presses
   difficulty: Bool,         // count the starts that can open the door, by their shortest solution
   scramble: Target?,        // give starts that take N presses, or the most if N is hardest
-  keep: List<cli.AnyText>,  // don't rewire this button to rescue the door; give it once for each
+  keep: List<cli.AnyText>,  // don't rewire this button to rescue the door
   search: SearchLimit?,     // keep up to N positions when counting starts or looking for a solution
 }
 
