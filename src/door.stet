@@ -106,6 +106,10 @@ pub spec fn Door.may_rewire(self, button: Int, kept: [Text]) -> Bool {
   0 <= button < @buttons.size and not kept.has(@buttons[button].name)
 }
 
+pub spec fn Door.is_all_kept(self, kept: [Text]) -> Bool {
+  every button in @buttons { kept.has(button.name) }
+}
+
 // Whether `rewired` is this door, but for how far one button turns the dials.
 pub spec fn Door.is_rewired_as(self, rewired: Door, button: Int) -> Bool {
   rewired.dials == @dials

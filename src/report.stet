@@ -127,11 +127,7 @@ fn name_in_formula(name: Str) -> Text {
   if is_plain { name } else { "(dial {name})" }
 }
 
-pub fn no_rescue(door: Door, kept: [Text]) -> Text {
-  proved require every button in door.buttons { kept.has(button.name) }
-
-  "Every button is kept, so no rewiring is suggested.\n"
-}
+pub fn no_rescue() -> Text { "Every button is kept, so no rewiring is suggested.\n" }
 
 pub fn rescue(door: Door, kept: [Text], found: Rescue) -> Text {
   proved require found.rescues(door, kept)

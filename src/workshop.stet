@@ -47,6 +47,17 @@ pub fn study(
     }
   }
 
+  // An impossible door gets a rescue, unless every button is kept.
+  claim report.rescue.calls.size == if result.opens or door.is_all_kept(kept) { 0 } else { 1 }
+  claim before report.no_rescue() { door.is_all_kept(kept) and not door.can_be_opened() }
+
+  // No button that's kept is any different on the rescued door, which opens.
+  claim before report.rescue(_, _, found) {
+    found.door.can_be_opened() and every at, button in door.buttons {
+      if kept.has(button.name) { found.door.buttons.get(at) == button }
+    }
+  }
+
   // If the door has a solution of its own, a scramble gets the chance to use it.
   claim before scramble.scramble(_, own, _) {
     any verdict.decide(decided, _, _) returned found {
@@ -81,9 +92,10 @@ pub fn study(
   paragraphs.push(report.idle_combinations(door, idle))
   if outcome is :impossible(_) {
     if door.buttons.all(button => kept.has(button.name)) {
-      paragraphs.push(report.no_rescue(door, kept))
+      paragraphs.push(report.no_rescue())
     } else {
       rescue = verdict.rescue(door, diagonal, kept, limit)
+      proof verdict.solution_can_be_played(rescue.solution, rescue.door)
       paragraphs.push(report.rescue(door, kept, rescue))
       paragraphs.push(opening("The rewired door", rescue.door, rescue.solution, replays))
     }
