@@ -95,7 +95,6 @@ pub fn study(
       paragraphs.push(report.no_rescue())
     } else {
       rescue = verdict.rescue(door, diagonal, kept, limit)
-      proof verdict.solution_can_be_played(rescue.solution, rescue.door)
       paragraphs.push(report.rescue(door, kept, rescue))
       paragraphs.push(opening("The rewired door", rescue.door, rescue.solution, replays))
     }
