@@ -17,6 +17,11 @@ expect_count() {
   [ "$(grep -c -- "$2" out)" = "$1" ] || { echo "expected $1 of '$2' in: $(cat out)"; exit 1; }
 }
 
+# The options that keep the first $1 buttons, if those are called b0, b1 and so on.
+keep_first() {
+  awk -v count="$1" 'BEGIN { for (j = 0; j < count; j++) print "--keep b" j }'
+}
+
 # Lights Out on a square of side $1, where each button flips its own light and those beside it.
 # The goal is to light them all, or only the first if $2 is "corner".
 lights_out() {

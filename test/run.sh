@@ -14,6 +14,11 @@ lights_out 5 corner | expect_exit 1
 expect_text "It can't be opened"
 expect_text "No smaller change to one wire would do"
 
+# It takes no fewer steps with the first row of buttons kept.
+lights_out 5 corner | expect_exit 1 $(keep_first 5)
+expect_count 0 "rewire b[0-4]:"
+expect_text "No smaller change to one wire would do"
+
 lights_out 20 all > door
 expect_exit 0 door
 expect_text "It opens in 224 presses"
@@ -48,6 +53,13 @@ expect_text "  d0 + d1 + d2 + "
 expect_text "To rescue it, rewire b0"
 expect_text "No smaller change to one wire would do"
 
+chain 2 | expect_exit 1 $(keep_first 98)
+expect_text "To rescue it, rewire b98:"
+expect_text "The rewired door opens"
+
+chain 2 | expect_exit 1 $(keep_first 99)
+expect_text "Every button is kept"
+
 # 300 dials, and 295 buttons that each turn nearly all of them. No one wire can rescue it. This
 # takes seconds, but minutes if the equations are solved again for each dial in turn.
 awk 'function draw() { seed = seed * 48271 % 2147483647; return seed % 13 }
@@ -70,7 +82,7 @@ expect_text "The rewired door opens"
 # Runs a studio door, which may take a few seconds. The limit leaves room for a slow machine.
 expect_studio_answer() {
   began=$(date +%s)
-  expect_exit 1 door
+  expect_exit 1 "$@" door
   took=$(($(date +%s) - began))
   [ "$took" -le 20 ] || { echo "a studio door took $took seconds"; exit 1; }
   expect_text "No change to fewer wires of one button would do"
@@ -90,6 +102,15 @@ awk 'BEGIN {
 }' > door
 expect_studio_answer
 expect_count 6 "going round"
+expect_count 7 "instead of"
+
+# With a button kept, the sets are tried once more, in case that one would do with fewer wires.
+expect_studio_answer --keep b0
+expect_text "To rescue it, rewire b1:"
+expect_count 7 "instead of"
+
+expect_studio_answer $(keep_first 15)
+expect_text "To rescue it, rewire b15:"
 expect_count 7 "instead of"
 
 # Here each button does what no other can, for one of the three primes in 60.
