@@ -77,6 +77,27 @@ takes up to about 10 seconds if its sizes are up to 10,000, and one with 500 of 
 if they're up to 100. With larger sizes, such doors can take minutes or longer. Hundreds of
 buttons or more are slow even with few dials.
 
+## Keeping buttons that are already built
+`--keep BUTTON` says that a button mustn't be rewired. Give it once for each such button:
+
+    sed 's/goal 3/goal 2/' /tmp/observatory | tmp/main --keep blue
+
+The rescue is then chosen in the same way from the other buttons:
+
+    To rescue it, rewire red:
+      turn moon by +2 instead of +1
+    No smaller change to one wire would do. Its line becomes:
+      button red sun+1 moon+2
+
+"No smaller change" and "No change to fewer wires" still speak of every button. So the sentence is
+left out if a kept button would do with fewer steps or wires. Finding that out takes a second
+search, so a large door's rescue can take a few times as long. A studio door still takes a few
+seconds at most.
+
+Players can still press a kept button, and the rest of the report doesn't change. If an impossible
+door's buttons are all kept, the report says "Every button is kept, so no rewiring is suggested." A
+name that isn't one of the door's buttons exits with 2, even if the door opens.
+
 ## Choosing how hard it is
 A start **takes** N presses if its shortest solution has N. Two options help to choose one, alone or
 together. Both use the door's own goal and wiring, so they can also save an impossible door without
@@ -133,11 +154,18 @@ answer. So if there's a report, this is true of the figures that it was written 
   ones. The number of them is exact too.
 - A rescued door opens, with the same dials, starts and goals, and only one button changed.
 - If the report says that no smaller change to one wire would do, one wire was changed and none
-  would. Nor would one of the same size that comes first by the ties in NOTES.md. If it doesn't say
-  so, no change of up to 1,000 steps to one wire would do.
+  would, even on a kept button. Nor would one of the same size that comes first by the ties in
+  NOTES.md, on a button that isn't kept. If it doesn't say so and no button is kept, no change of up
+  to 1,000 steps to one wire would do.
 - If the report says that no change to fewer wires of one button would do, none would, with any
-  button, any turns and any number of presses. A studio door's rescue always says either that, or
-  that no smaller change to one wire would do.
+  button, kept or not, any turns and any number of presses. If no button is kept, a studio door's
+  rescue always says either that, or that no smaller change to one wire would do.
+- Whatever the report says, if a change of up to 1,000 steps to one wire of a button that isn't kept
+  would do, the rescue is the first of the smallest. Otherwise a studio door's rescue changes as few
+  wires as any of those buttons could.
+
+It's **proved** outright that a kept button is never rewired, and that an impossible door's report
+has a rescue unless every button is kept. That the rescue opens the door is checked on every run.
 
 Counting the rows is **proved** outright, and needs no check:
 
@@ -174,6 +202,8 @@ These are **only tested**:
   wires. Tests compare them with a model that tries every choice, on doors of up to 7 dials for
   totals and 6 for rescues.
 - Which total and which rescue of several wires a larger door gets.
+- With `--keep`, "No smaller change" and "No change to fewer wires" are only left out when they'd be
+  false, and nothing but the rescue changes.
 - Where counting the rows stops, and which start of a row is chosen. Tests compare them with a model
   that tries every start, on doors of up to 3 dials.
 
