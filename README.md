@@ -61,8 +61,8 @@ The report then includes:
 A **studio door** has at most 12 dials and 16 buttons, and no dial of more than 60 positions. It's
 answered within a few seconds. If it's impossible, its total has as few dials as possible. If one
 wire can't rescue it, as few wires of one button as possible are changed, and the report says "No
-change to fewer wires of one button would do." A larger door may get more dials and more wires than
-it needs.
+change to fewer wires of one button would do." (`--keep`, below, can change that.) A larger door may
+get more dials and more wires than it needs.
 
 `--replay` shows where the dials point after each button's presses. `--search N` sets how many
 positions the search for a shortest solution may keep. By default that's a few seconds' worth, and
@@ -164,8 +164,8 @@ answer. So if there's a report, this is true of the figures that it was written 
   would do, the rescue is the first of the smallest. Otherwise a studio door's rescue changes as few
   wires as any of those buttons could.
 
-It's **proved** outright that a kept button is never rewired, and that an impossible door's report
-has a rescue unless every button is kept. That the rescue opens the door is checked on every run.
+It's **proved** outright that a kept button is never rewired, and that an impossible door gets a
+rescue unless every button is kept. That the rescue opens the door is checked on every run.
 
 Counting the rows is **proved** outright, and needs no check:
 

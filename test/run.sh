@@ -14,7 +14,7 @@ lights_out 5 corner | expect_exit 1
 expect_text "It can't be opened"
 expect_text "No smaller change to one wire would do"
 
-# It takes no fewer steps with the first row of buttons kept.
+# With the first row of buttons kept, one step on another still does.
 lights_out 5 corner | expect_exit 1 $(keep_first 5)
 expect_count 0 "rewire b[0-4]:"
 expect_text "No smaller change to one wire would do"
