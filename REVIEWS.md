@@ -23,8 +23,8 @@ I found one bug, which is a long wait. I saw no wrong answer and no crash.
 and 100 buttons takes up to about 10 seconds if its sizes are up to 10,000". The owner accepts long
 waits only so long as README.md warns of them (NOTES.md).
 
-**The program** had printed nothing when I stopped it after 570 seconds. With `--search 0`, I stopped
-it after 60. Smaller doors do it too:
+**The program** had printed nothing when I stopped it after 570 seconds. With `--search 0`, I
+stopped it after 60. Smaller doors do it too:
 
 | Slow door         | Time       | A door like it    | Time |
 |-------------------|------------|-------------------|------|
