@@ -153,21 +153,20 @@ answer. So if there's a report, this is true of the figures that it was written 
 - None is left out: full cycles aside, any presses that change nothing are a sum of the listed
   ones. The number of them is exact too.
 - A rescued door opens, with the same dials, starts and goals, and only one button changed.
-- If the report says that no smaller change to one wire would do, one wire was changed and none
-  would, even on a kept button. Nor would one of the same size that comes first by the ties in
-  NOTES.md, on a button that isn't kept. If it doesn't say so and no button is kept, no change of up
-  to 1,000 steps to one wire would do.
-- If the report says that no change to fewer wires of one button would do, none would, with any
-  button, kept or not, any turns and any number of presses. If no button is kept, a studio door's
-  rescue always says either that, or that no smaller change to one wire would do.
-- Whatever the report says, if a change of up to 1,000 steps to one wire of a button that isn't kept
-  would do, the rescue is the first of the smallest. Otherwise a studio door's rescue changes as few
-  wires as any of those buttons could.
+- If changing one wire by up to 1,000 steps would do, the rescue is the smallest such change, with
+  ties as in NOTES.md. Otherwise a studio door's rescue changes as few wires as possible. Only the
+  buttons that aren't kept are compared.
+- When the report says "No smaller change to one wire would do" or "No change to fewer wires of one
+  button would do", that's true of every button, kept or not.
+- With no button kept, a rescue says "No smaller change" whenever up to 1,000 steps on one wire
+  would do, and a studio door's rescue always has one of the two sentences.
 
-It's **proved** outright that a kept button is never rewired, and that an impossible door gets a
-rescue unless every button is kept. That the rescue opens the door is checked on every run.
+It's **proved** that a kept button is never rewired. It's also proved that an impossible door's
+report has a rescue unless every button is kept. That a working rescue is always found, so that
+there's a report and not a crash, is only tested.
 
-Counting the rows is **proved** outright, and needs no check:
+Counting the rows is **proved** too. `more` and the hardest start also rely on the share, which is
+checked on every run.
 
 - Each row's count is exactly the number of starts that take that many presses, and `more` is
   exactly the number of other starts that can open the door. They add up to the number of positions
@@ -188,9 +187,9 @@ Putting those pieces together into lines and tables is only tested.
 
 These are **only tested**:
 
-- The solver's answers pass the checks, so the program doesn't crash. The drawn doors have up to 20
-  dials and 20 buttons, or up to 4 with sizes and turns at and near the largest. A script runs a few
-  fixed doors of up to 400 dials, and two with 100 dials of the largest size.
+- The program finishes, and the solver's answers pass the checks, so it doesn't crash. The drawn
+  doors have up to 20 dials and 20 buttons, or up to 4 with sizes and turns at and near the largest.
+  A script runs a few fixed doors of up to 400 dials, and two with 100 dials of the largest size.
 - The printed report says what was found. Tests read drawn doors' reports back, replay the presses,
   work the tables out again and paste the new button line into the file. On small doors they compare
   "That's the shortest" with a player who tries everything.
