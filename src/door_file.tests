@@ -120,3 +120,36 @@ test "a line that has lost any word but a wire is refused" (seed: u64) {
     }
   }
 }
+
+// Where a word's name ends, or 0 if it has none. A wire begins with its dial's name.
+fn name_size(words: [Text], at: Size) -> Int {
+  if at == 1 { return words[at].size }
+  if at == 0 or words[0] == "dial" { return 0 }
+  words[at].bytes.find_last_where(byte => byte is '+' | '-') else panic("a wire has a sign")
+}
+
+test "wherever a # is typed, it's refused as part of a name or starts a comment" (seed: u64) {
+  var door = small_door(seed), names: List<Text> = ["sun", "top-left", "a-1", "7", "b-", "-c"]
+  var rng = random.new(seed)
+  rng.shuffle(edit names)
+  for at, edit dial in door.dials { dial.name = names[at] }
+  for at, edit button in door.buttons { button.name = names[names.size - 1 - at] }
+
+  lines = words_of(door)
+  index = rng.below(lines.size)
+  before = lines[..index].map(words => words.join(" ") + "\n").join("")
+  after = lines[index + 1..].map(words => "\n" + words.join(" ")).join("")
+  words = lines[index]
+  for at, word in words {
+    for place in 0..=word.size {
+      kept = before + (words[..at] + [copy word[..place]]).join(" ")
+      text = "{kept}#{word[place..]} {words[at + 1..].join(" ")}{after}"
+      if 0 < place <= name_size(words, at) {
+        expect refusal(text).starts_with("{index + 1}: `{word[..place]}#{word[place..]}` ")
+      } else {
+        expect refusal(text) == refusal(kept + after)
+        if refusal(text) == "accepted" { expect parse(text) == parse(kept + after) }
+      }
+    }
+  }
+}
