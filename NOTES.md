@@ -32,11 +32,14 @@ The owner has settled these:
 12. When the report says what the hardest start takes, no start that can open the door takes more.
 13. A kept button is never rewired.
 14. Unless every button is kept, an impossible door gets a rewiring that opens it.
+15. A name is never silently cut short.
 
 ## Other rules
 - A door needs a dial and a button. A dial may have one position, and a button may turn nothing.
 - Lines may come in any order. A name is one word with no `+`, `#` or control character. No two
   dials share a name, and no two buttons do. A button names a dial at most once.
+- A `#` is refused in a wire's dial too, as in `sun#+1`. But `sun-1#` is a turn and a comment if
+  there's a dial sun, even if there's also a dial `sun-1`.
 - Any Unicode space separates words, and a line ends with LF, CR LF or CR.
 - A button's name can't read as a turn of one of the door's dials, as `sun-1` does if there's a dial
   sun. That's taken as a forgotten name.

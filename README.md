@@ -36,6 +36,9 @@ It prints:
     Full cycles aside, 2 combinations change nothing. Repeat and add up these lines to get them all:
       red ×4, blue ×1
 
+A `#` inside or at the end of a dial's or button's name, as in `F#` or `red#1`, is refused. Any
+other `#` starts a comment, even straight after a number.
+
 With no file it reads standard input. Moving the moon's goal to 2 makes the door impossible:
 
     sed 's/goal 3/goal 2/' /tmp/observatory | tmp/main

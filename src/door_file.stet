@@ -8,7 +8,8 @@ import ./door { Button, Dial, Door }
 // `line` is none for a mistake in the file as a whole.
 pub data Mistake { line: Int?, message: Text }
 
-type Line { number: Int, words: List<Text> }
+// `words` stop at the first #. If that cuts the last of them short, `cut_word` is the whole of it.
+type Line { number: Int, words: List<Text>, cut_word: Text? }
 
 fn Line.mistake(self, message: Str) -> Mistake { Mistake { line: @number, message } }
 
@@ -52,13 +53,23 @@ fn lines_with_words(text: Str) -> List<Line> {
   for index, line in text.replace("\r\n", "\n").replace("\r", "\n").lines() {
     (content, _) = line.cut('#')
     words = unicode.words(content).map(word => copy word)
-    if not words.is_empty() { lines.push(Line { number: index + 1, words }) }
+    if words.is_empty() { continue }
+    last = unicode.words(line)[words.size - 1]
+    lines.push(Line { number: index + 1, words, cut_word: if last.has('#') { last } else { none } })
   }
 
   lines
 }
 
+// The line has to end in a name. A # that touches it was meant as part of it.
+fn check_last_name(line: Line) {
+  if line.cut_word is some(word) {
+    fail line.mistake("`{word}` can't be a name, since it has a #")
+  }
+}
+
 fn parse_dial(line: Line) -> Dial {
+  if line.words.size == 2 { check_last_name(line) }
   [_, name, "size", size_word, "start", start_word, "goal", goal_word] =
     line.words else fail line.mistake("expected `dial NAME size N start N goal N`")
 
@@ -71,6 +82,10 @@ fn parse_dial(line: Line) -> Dial {
 
 fn parse_button(line: Line, dial_indexes: Map<Text, Size>) -> Button {
   [_, name, ..] = line.words else fail line.mistake("expected `button NAME DIAL+N DIAL-N ...`")
+  if line.words.size == 2 or ends_in_name(line.words[line.words.size - 1], dial_indexes) {
+    check_last_name(line)
+  }
+
   check_name(line, name)
 
   // A button whose name was forgotten would otherwise lose its first wire.
@@ -97,6 +112,14 @@ fn parse_button(line: Line, dial_indexes: Map<Text, Size>) -> Button {
 fn split_wire(word: Str) -> (Str, Str)? {
   sign = try word.bytes.find_last_where(byte => byte is '+' | '-')
   if sign == 0 { none } else { (word[..sign], word[sign..]) }
+}
+
+// Whether a wire stops before its turn. That's not always plain, since `a-1` may be a dial's name.
+fn ends_in_name(wire: Str, dial_indexes: Map<Text, Size>) -> Bool {
+  (dial, turn) = split_wire(wire) else return true
+  if dial_indexes.has(dial) and turn.to_int() is not none { return false }
+  looks_like_turn = wire.has('+') or turn[1..].bytes.all(byte => byte.is_digit())
+  not looks_like_turn or dial_indexes.any((name, _) => name.starts_with(wire))
 }
 
 // Refusing a plus catches a button whose name was forgotten, as in `button sun+1 moon+1`.

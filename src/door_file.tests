@@ -52,6 +52,14 @@ test "a button whose name was forgotten is refused, even if it turns backward" {
     == "accepted"
 }
 
+test "a # is refused in a name that no dial has, but not after a turn" {
+  word = each("F#+1", "top-left#2+1", "F##")
+  expect refusal("{sun}button red {word} # a") == "2: `{word}` can't be a name, since it has a #"
+  expect refusal("{sun}button red moon-1#slow") == "2: there's no dial moon"
+  expect parse("{sun}dial sun-1 size 2 start 0 goal 0\nbutton red sun-1#slow").buttons
+    == [Button { name: "red", turns: [-1, 0] }]
+}
+
 test "a no-break space ends a name" {
   expect parse("{sun}button red\u{a0}sun-1").buttons == [Button { name: "red", turns: [-1] }]
 }
