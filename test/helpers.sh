@@ -37,3 +37,27 @@ lights_out() {
     }
   }'
 }
+
+# A door with $1 dials of up to 10,000 positions and $2 buttons, from the seed $3.
+drawn_door() {
+  awk -v dials="$1" -v buttons="$2" -v seed="$3" '
+  function draw(k) { seed = seed * 48271 % 2147483647; return seed % k }
+  BEGIN {
+    for (i = 0; i < dials; i++) size[i] = 2 + draw(9999)
+    for (i = 0; i < dials; i++) print "dial d" i " size " size[i] " start 0 goal " draw(size[i])
+    for (j = 0; j < buttons; j++) {
+      line = "button b" j
+      for (i = 0; i < dials; i++) line = line " d" i "+" draw(size[i])
+      print line
+    }
+  }'
+}
+
+# Runs a drawn door, which may take about ten seconds. The limit leaves room for a slow machine.
+expect_no_long_wait() {
+  drawn_door "$@" > door
+  code=0
+  timeout 30 "$PROGRAM" door > out 2> err || code=$?
+  [ "$code" -le 1 ] || { echo "door $*: exited with $code (124 is a timeout): $(cat err)"; exit 1; }
+  expect_text " opens in "
+}
