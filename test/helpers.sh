@@ -38,26 +38,40 @@ lights_out() {
   }'
 }
 
-# A door with $1 dials of up to 10,000 positions and $2 buttons, from the seed $3.
+# A door with $1 dials of up to 10,000 positions and $2 buttons, from the seed $3. Every button turns
+# every dial by any amount, unless $4 names one of these kinds:
+#   pairs   Every second button undoes the one before.
+#   split   Two buttons have half of the dials to themselves.
+#   lone    One button has nine dials in ten to itself.
+#   stairs  Each button turns fewer dials than the one before.
+#   prime   Dials of one prime size outnumber the buttons by one, so any of them might be rewired.
 drawn_door() {
-  awk -v dials="$1" -v buttons="$2" -v seed="$3" '
+  awk -v dials="$1" -v buttons="$2" -v seed="$3" -v kind="${4:-any}" '
   function draw(k) { seed = seed * 48271 % 2147483647; return seed % k }
+  function is_wired(j, i) {
+    if (kind == "split") return (j < 2) == (i < dials / 2)
+    if (kind == "lone") return (j == 0) == (i < dials * 0.9)
+    return kind != "stairs" || i / dials >= j / buttons
+  }
   BEGIN {
-    for (i = 0; i < dials; i++) size[i] = 2 + draw(9999)
+    for (i = 0; i < dials; i++) size[i] = kind == "prime" && i <= buttons ? 9973 : 2 + draw(9999)
     for (i = 0; i < dials; i++) print "dial d" i " size " size[i] " start 0 goal " draw(size[i])
     for (j = 0; j < buttons; j++) {
       line = "button b" j
-      for (i = 0; i < dials; i++) line = line " d" i "+" draw(size[i])
+      for (i = 0; i < dials; i++) {
+        turn[i] = kind == "pairs" && j % 2 ? (size[i] - turn[i]) % size[i] : draw(size[i])
+        if (is_wired(j, i)) line = line " d" i "+" turn[i]
+      }
       print line
     }
   }'
 }
 
-# Runs a drawn door, which may take about ten seconds. The limit leaves room for a slow machine.
+# Runs a drawn door, which may take about ten seconds. The default leaves room for a slow machine.
 expect_no_long_wait() {
   drawn_door "$@" > door
   code=0
-  timeout 30 "$PROGRAM" door > out 2> err || code=$?
+  timeout "${most_seconds:-30}" "$PROGRAM" door > out 2> err || code=$?
   [ "$code" -le 1 ] || { echo "door $*: exited with $code (124 is a timeout): $(cat err)"; exit 1; }
   expect_text " opens in "
 }
