@@ -38,12 +38,16 @@ fn balance_busiest(door: Door, counts: [Integer]) -> Counts {
 fn balance(counts: [Integer], door: Door) -> Counts {
   cycles = door.cycles()
   lattice = Lattice.reduced(proposed_basis(Diagonal.of(door), cycles).reversed())
-  var best = copy counts, aim = whole(0)
+  var best = copy counts, aim = whole(0), last = Counts()
   while is_less(aim.mul_int(counts.size), sum(best).mul_int(2)) {
     nearest = lattice.shrink(best.map(count => count.sub(aim))).map(miss => miss.add(aim))
+    aim = aim.add(quotient(aim, whole(8))).add_int(1)
+
+    // Thousands of aims in a row can have the same nearest solution.
+    if nearest == last { continue }
     candidate = descend(vectors.reduced(nearest, cycles), lattice.basis, cycles)
     if is_less(sum(candidate), sum(best)) { best = candidate }
-    aim = aim.add(quotient(aim, whole(8))).add_int(1)
+    last = nearest
   }
 
   best
