@@ -5,7 +5,7 @@ import ./diagonal { Diagonal }
 import ./door { Counts, Door }
 import ./idle { proposed_basis }
 import ./lattice { Lattice }
-import ./numbers { is_less, quotient, sum, whole }
+import ./numbers { add_product, is_less, quotient, sum, whole }
 import ./vectors { Vector }
 
 // These bound the time that's spent. Past them, a solution is only less short.
@@ -55,26 +55,62 @@ fn balance(counts: [Integer], door: Door) -> Counts {
 
 // Adds and subtracts idle combinations for as long as that saves presses.
 fn descend(counts: [Integer], idle: [Vector], cycles: [Integer]) -> Counts {
-  var best = copy counts, length = sum(counts)
+  var descent = Descent { counts, cycles }
   for _ in 0..most_descents {
-    before = copy length
+    before = copy descent.counts
     for combination in idle {
-      for direction in [1, -1] {
-        // A step that helps is tried again at twice the size.
-        var times = whole(direction)
-        loop {
-          var next = copy best
-          vectors.add_multiple(edit next, times, combination, cycles)
-          if not is_less(sum(next), length) { break }
-          length = sum(next)
-          best = next
-          times = times.mul_int(2)
-        }
-      }
+      for direction in [1, -1] { descent.follow(combination, direction) }
     }
 
-    if length == before { break }
+    if descent.counts == before { break }
   }
 
-  best
+  descent.counts
+}
+
+// Each count is kept from 0 to below its button's cycle, and wraps round at either end.
+type Descent { counts: Counts, cycles: List<Integer> }
+
+// A step that helps is tried again at twice the size.
+fn Descent.follow(edit self, combination: [Integer], direction: Int) {
+  if not @try_step(whole(direction), combination) { return }
+
+  // Until a count wraps round, the steps all help or all don't. There can be a thousand of them, so
+  // they're taken as one: 2 + 4 + 8 is 16 - 2.
+  var times = whole(2 * direction)
+  doublings = @room_for(combination, direction).add_int(2).magnitude.bit_length() - 1
+  after_leap = whole(direction).shl(doublings)
+  if doublings > 1 and @try_step(after_leap.sub(times), combination) { times = after_leap }
+
+  while @try_step(times, combination) { times = times.mul_int(2) }
+}
+
+// How often a combination can be added in this direction before a count wraps round.
+fn Descent.room_for(self, combination: [Integer], direction: Int) -> Integer {
+  var least: Integer? = none
+  for at, entry in combination {
+    if entry.is_zero() { continue }
+    is_rising = entry.sign() == direction
+    room = if is_rising { @cycles[at].sub(@counts[at]).sub_int(1) } else { copy @counts[at] }
+    steps = quotient(room, entry.abs())
+    if least is some(fewer) and is_less(fewer, steps) { continue }
+    least = steps
+  }
+
+  least else panic("a combination that helped isn't empty")
+}
+
+// Adds a multiple of a combination if that saves presses, and returns whether it did.
+fn Descent.try_step(edit self, times: Integer, combination: [Integer]) -> Bool {
+  var moved = List<(Size, Integer)>(), saved = whole(0)
+  for at, entry in combination {
+    if entry.is_zero() { continue }
+    count = add_product(@counts[at], times, entry, @cycles[at])
+    saved = saved.add(@counts[at]).sub(count)
+    moved.push((at, count))
+  }
+
+  if saved.sign() <= 0 { return false }
+  for (at, count) in take moved { @counts[at] = count }
+  true
 }

@@ -1,4 +1,5 @@
-import ./model { door_of, goal_of, ints, replay, small_door }
+import random
+import ./model { door_of, goal_of, ints, replay, small_door, wholes }
 
 // Returns the equations' first solution and the shortened one.
 fn before_and_after(door: Door) -> (List<Int>, List<Int>)? {
@@ -29,4 +30,30 @@ test "dials with no common factor get a solution of sensible length" {
   (before, after) = before_and_after(door) else panic("the planted presses open the door")
   expect before.sum() > 1_000_000
   expect after == planted
+}
+
+// Doubles a step that helps, one doubling at a time.
+fn follow_slowly(counts: [Int], combination: [Int], direction: Int, cycles: [Int]) -> List<Int> {
+  var best = copy counts, times = direction
+  loop {
+    next =
+      List.filled_by(best.size, at => (best[at] + times * combination[at]).floor_mod(cycles[at]))
+    if next.sum() >= best.sum() { return best }
+    best = next
+    times *= 2
+  }
+}
+
+test "a leap ends where single doublings do" (seed: u64) {
+  var rng = random.new(seed)
+  for _ in 0..20 {
+    cycles = List.filled_by(1 + rng.below(4), _ => 1 + rng.below(1 << rng.below(20)))
+    counts = cycles.map(cycle => rng.below(cycle))
+    combination = cycles.map(_ => rng.below(9) - 4)
+    for direction in [1, -1] {
+      var descent = Descent { counts: wholes(counts), cycles: wholes(cycles) }
+      descent.follow(wholes(combination), direction)
+      expect ints(descent.counts) == follow_slowly(counts, combination, direction, cycles)
+    }
+  }
 }

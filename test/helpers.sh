@@ -38,8 +38,8 @@ lights_out() {
   }'
 }
 
-# A door with $1 dials of up to 10,000 positions and $2 buttons, from the seed $3. Every button turns
-# every dial by any amount, unless $4 names one of these kinds:
+# A door with $1 dials of up to 10,000 positions and $2 buttons, from the seed $3. Every button
+# turns every dial by any amount, unless $4 names one of these kinds:
 #   pairs   Every second button undoes the one before.
 #   split   Two buttons have half of the dials to themselves.
 #   lone    One button has nine dials in ten to itself.
