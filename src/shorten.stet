@@ -11,22 +11,39 @@ import ./vectors { Vector }
 // These bound the time that's spent. Past them, a solution is only less short.
 const most_buttons_balanced = 48
 const most_descents = 100
+const most_effort = 400_000_000  // For all of a door's descents, which then take a few seconds.
 
 // `at_least` is a length that no solution is below.
-pub fn shorten(door: Door, diagonal: Diagonal, counts: [Integer], at_least: Integer) -> Counts {
+pub fn shorten(
+  door: Door,
+  diagonal: Diagonal,
+  counts: [Integer],
+  at_least: Integer,
+  allowed: Int = most_effort,
+) -> Counts {
   if sum(counts) == at_least { return copy counts }
   cycles = door.cycles()
-  descend(balance_busiest(door, counts), proposed_basis(diagonal, cycles), cycles)
+  var effort = Effort { left: allowed }
+  balanced = balance_busiest(door, counts, edit effort)
+  descend(balanced, proposed_basis(diagonal, cycles), cycles, edit effort)
 }
 
+// This counts arithmetic and not time, so that a door always gets the same report.
+type Effort { left: Int }
+
+fn Effort.is_spent(self) -> Bool { @left <= 0 }
+
+// Working on a number takes longer for each 64 bits that it has.
+fn Effort.spend_on(edit self, number: Integer) { @left -= 4 + number.magnitude.limbs.size }
+
 // Shares the work of the most pressed buttons among them.
-fn balance_busiest(door: Door, counts: [Integer]) -> Counts {
+fn balance_busiest(door: Door, counts: [Integer], edit effort: Effort) -> Counts {
   var ranked = List.filled_by(counts.size, button => button)
   ranked.sort_with((a, b) => is_less(counts[b], counts[a]))
   busiest = ranked.first_items(most_buttons_balanced)
 
   part = Door { ..door, buttons: busiest.map(button => door.buttons[button]) }
-  balanced = balance(busiest.map(button => counts[button]), part)
+  balanced = balance(busiest.map(button => counts[button]), part, edit effort)
 
   var all = copy counts
   for at, button in busiest { all[button] = balanced[at] }
@@ -35,17 +52,18 @@ fn balance_busiest(door: Door, counts: [Integer]) -> Counts {
 
 // Looks for the solution that's nearest to pressing every button `aim` times, for larger and larger
 // aims. With too small an aim some counts come out negative, and each then costs a full cycle.
-fn balance(counts: [Integer], door: Door) -> Counts {
+// Once the effort is spent, the aims that are left are tried more coarsely, and with no descent.
+fn balance(counts: [Integer], door: Door, edit effort: Effort) -> Counts {
   cycles = door.cycles()
   lattice = Lattice.reduced(proposed_basis(Diagonal.of(door), cycles).reversed())
   var best = copy counts, aim = whole(0), last = Counts()
   while is_less(aim.mul_int(counts.size), sum(best).mul_int(2)) {
     nearest = lattice.shrink(best.map(count => count.sub(aim))).map(miss => miss.add(aim))
-    aim = aim.add(quotient(aim, whole(8))).add_int(1)
+    aim = aim.add(quotient(aim, whole(if effort.is_spent() { 1 } else { 8 }))).add_int(1)
 
     // Thousands of aims in a row can have the same nearest solution.
     if nearest == last { continue }
-    candidate = descend(vectors.reduced(nearest, cycles), lattice.basis, cycles)
+    candidate = descend(vectors.reduced(nearest, cycles), lattice.basis, cycles, edit effort)
     if is_less(sum(candidate), sum(best)) { best = candidate }
     last = nearest
   }
@@ -53,9 +71,9 @@ fn balance(counts: [Integer], door: Door) -> Counts {
   best
 }
 
-// Adds and subtracts idle combinations for as long as that saves presses.
-fn descend(counts: [Integer], idle: [Vector], cycles: [Integer]) -> Counts {
-  var descent = Descent { counts, cycles }
+// Adds and subtracts idle combinations for as long as that saves presses, and there's effort left.
+fn descend(counts: [Integer], idle: [Vector], cycles: [Integer], edit effort: Effort) -> Counts {
+  var descent = Descent { counts, cycles, effort }
   for _ in 0..most_descents {
     before = copy descent.counts
     for combination in idle {
@@ -65,11 +83,12 @@ fn descend(counts: [Integer], idle: [Vector], cycles: [Integer]) -> Counts {
     if descent.counts == before { break }
   }
 
+  effort = descent.effort
   descent.counts
 }
 
 // Each count is kept from 0 to below its button's cycle, and wraps round at either end.
-type Descent { counts: Counts, cycles: List<Integer> }
+type Descent { counts: Counts, cycles: List<Integer>, effort: Effort }
 
 // A step that helps is tried again at twice the size.
 fn Descent.follow(edit self, combination: [Integer], direction: Int) {
@@ -86,10 +105,11 @@ fn Descent.follow(edit self, combination: [Integer], direction: Int) {
 }
 
 // How often a combination can be added in this direction before a count wraps round.
-fn Descent.room_for(self, combination: [Integer], direction: Int) -> Integer {
+fn Descent.room_for(edit self, combination: [Integer], direction: Int) -> Integer {
   var least: Integer? = none
   for at, entry in combination {
     if entry.is_zero() { continue }
+    @effort.spend_on(@cycles[at])
     is_rising = entry.sign() == direction
     room = if is_rising { @cycles[at].sub(@counts[at]).sub_int(1) } else { copy @counts[at] }
     steps = quotient(room, entry.abs())
@@ -102,9 +122,12 @@ fn Descent.room_for(self, combination: [Integer], direction: Int) -> Integer {
 
 // Adds a multiple of a combination if that saves presses, and returns whether it did.
 fn Descent.try_step(edit self, times: Integer, combination: [Integer]) -> Bool {
+  if @effort.is_spent() { return false }
+  @effort.spend_on(times)
   var moved = List<(Size, Integer)>(), saved = whole(0)
   for at, entry in combination {
     if entry.is_zero() { continue }
+    @effort.spend_on(@cycles[at])
     count = add_product(@counts[at], times, entry, @cycles[at])
     saved = saved.add(@counts[at]).sub(count)
     moved.push((at, count))

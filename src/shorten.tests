@@ -2,17 +2,19 @@ import random
 import ./model { door_of, goal_of, ints, replay, small_door, wholes }
 
 // Returns the equations' first solution and the shortened one.
-fn before_and_after(door: Door) -> (List<Int>, List<Int>)? {
+fn before_and_after(door: Door, effort: Int = most_effort) -> (List<Int>, List<Int>)? {
   diagonal = Diagonal.of(door)
   :solved(first) = diagonal.solve(door.start(), door.goal()) else return none
-  (ints(first), ints(shorten(door, diagonal, first, whole(0))))
+  (ints(first), ints(shorten(door, diagonal, first, whole(0), effort)))
 }
 
-test "a shortened solution still opens the door, and is no longer" (seed: u64) {
+test "a shortened solution still opens the door, and is no longer" (seed: u64, little: u8) {
   door = small_door(seed)
-  (before, after) = before_and_after(door) else return
-  expect replay(door, after) == goal_of(door)
-  expect after.sum() <= before.sum()
+  for effort in [Int(little), most_effort] {
+    (before, after) = before_and_after(door, effort) else return
+    expect replay(door, after) == goal_of(door)
+    expect after.sum() <= before.sum()
+  }
 }
 
 test "a huge dial is turned the short way round" {
@@ -30,6 +32,14 @@ test "dials with no common factor get a solution of sensible length" {
   (before, after) = before_and_after(door) else panic("the planted presses open the door")
   expect before.sum() > 1_000_000
   expect after == planted
+}
+
+test "descents share their effort, and stop when it's spent" {
+  var effort = Effort { left: 10 }
+  idle = [wholes([-1, -1])]
+  cycles = wholes([1000, 1000])
+  expect ints(descend(wholes([500, 400]), idle, cycles, edit effort)) == [499, 399]
+  expect ints(descend(wholes([500, 400]), idle, cycles, edit effort)) == [500, 400]
 }
 
 // Doubles a step that helps, one doubling at a time.
@@ -51,7 +61,12 @@ test "a leap ends where single doublings do" (seed: u64) {
     counts = cycles.map(cycle => rng.below(cycle))
     combination = cycles.map(_ => rng.below(9) - 4)
     for direction in [1, -1] {
-      var descent = Descent { counts: wholes(counts), cycles: wholes(cycles) }
+      var descent = Descent {
+        counts: wholes(counts),
+        cycles: wholes(cycles),
+        effort: Effort { left: most_effort },
+      }
+
       descent.follow(wholes(combination), direction)
       expect ints(descent.counts) == follow_slowly(counts, combination, direction, cycles)
     }
