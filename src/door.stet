@@ -148,12 +148,20 @@ pub spec fn Door.turned(self, presses: [Int], dial: Int) -> Int {
   presses.sum(button => @turn(button, dial))
 }
 
-fn Dial.advance(self, from: Int, turn: Int, count: Integer) -> Int {
-  claim result == (from + count.value() * turn).floor_mod(@size)
+fn Dial.advance(self, from: Int, turn: Int, count: Int) -> Int {
+  claim result == (from + count * turn).floor_mod(@size)
 
-  // The search spends much of its time here, so the usual case avoids big numbers.
-  if count.to_int() is some(small) { return Int((i128(small) * turn + from).floor_mod(@size)) }
-  modulo(count.mul_int(turn).add_int(from), whole(@size)).to_int() else panic("it's below the size")
+  Int((i128(count) * turn + from).floor_mod(@size))
+}
+
+// The product of the sizes of as many of the first dials as fit in an Int.
+fn product_of_first(dials: [Dial]) -> Int {
+  require dials.size > 0
+  claim result > 0 and result.floor_mod(dials[0].size) == 0
+
+  var product = dials[0].size
+  for dial in dials[1..] { product = product.checked_mul(dial.size) else break }
+  product
 }
 
 // Returns where the dials point after `count` presses of one button.
@@ -165,7 +173,29 @@ pub fn Door.press(self, from: [Int], button: Size, count: Integer) -> Position {
   }
 
   turns = @buttons[button].turns
-  List.filled_by(@dials.size, dial => @dials[dial].advance(from[dial], turns[dial], count))
+  if count.to_int() is some(small) {
+    return List.filled_by(@dials.size, at => @dials[at].advance(from[at], turns[at], small))
+  }
+
+  // The search spends much of its time here, so one long division serves several dials.
+  var position = Position(), divisor = 1, rest = 0
+  for at, dial in @dials {
+    invariant divisor > 0 and rest == count.value().floor_mod(divisor)
+    invariant position.size == at and every done in 0..at {
+      position[done]
+        == (from[done] + count.value() * @turn(button, done)).floor_mod(@dials[done].size)
+    }
+
+    if divisor % dial.size != 0 {
+      divisor = product_of_first(@dials[at..])
+      rest = modulo(count, whole(divisor)).to_int() else panic("it's below the divisor")
+    }
+
+    proof numbers.reduce_before_multiplying(from[at], count.value(), turns[at], divisor, dial.size)
+    position.push(dial.advance(from[at], turns[at], rest))
+  }
+
+  position
 }
 
 // Returns where the dials were, if one press of this button left them at `to`.
