@@ -164,7 +164,8 @@ fn obstacle_without(door: Door, dial: Size, steady: [Total]) -> Total? {
   if divides(modulus, sum[1]) { none } else { Total { weights: copy sum[2..], modulus } }
 }
 
-// All the ways to put every dial but one on its goal: `first`, plus any sum of the lines of `idle`.
+// All the ways to put every dial but one on its goal, as far as that one can tell them apart:
+// `first`, plus any sum of the lines of `idle`.
 type Ways {
   first: Counts,
   idle: Idle,
@@ -178,18 +179,55 @@ type Ways {
 fn Ways.ignoring(door: Door, dial: Size) -> Ways {
   claim result.are_for(door, dial)
 
-  // A dial with one position is always on its goal.
-  var dials = door.dials
-  dials[dial] = Dial { name: dials[dial].name, size: 1, start: 0, goal: 0 }
-  rest = Door { dials, buttons: door.buttons }
-
+  rest = without(door, dial)
   diagonal = Diagonal.of(rest)
   :solved(first) = diagonal.solve(rest.start(), rest.goal()) else panic("a total leaves it out")
   if not rest.leads_to(first, rest.goal()) { panic("the other dials miss their goals") }
   proof first_is_a_way(rest, first)
   idle = Idle.of(rest, diagonal)
+  prove is_without(idle.door, door, dial)
+  prove every counts in idle.basis { counts.size == door.buttons.size }
+  prove idle.door.left_by(values(first), door.buttons.size) == idle.door.goal()
   idle_turns = idle.basis.map(counts => how_far(door, counts, dial))
+  prove first.size == door.buttons.size
+  prove idle_turns.size == idle.basis.size
+  prove every line, counts in idle.basis {
+    idle_turns[line].value() == door.turned_by(values(counts), door.buttons.size, dial)
+  }
+
   Ways { first, idle, first_turns: how_far(door, first, dial), idle_turns }
+}
+
+// A dial with one position is always on its goal. The other dials' sizes keep only the primes that
+// this one's has. The rest can be put right without turning it, and would make the numbers huge.
+fn without(door: Door, dial: Size) -> Door {
+  require dial < door.dials.size
+  claim is_without(result, door, dial)
+
+  dials = List.filled_by(door.dials.size, at => {
+    other = door.dials[at]
+    size = if at == dial { 1 } else { shared_part(other.size, door.dials[dial].size) }
+    Dial { name: other.name, size, start: other.start % size, goal: other.goal % size }
+  })
+
+  Door { dials, buttons: door.buttons }
+}
+
+// The largest divisor of `size` that has only primes of `other`.
+fn shared_part(size: Int, other: Int) -> Int {
+  require size > 0, other > 0
+  claim result > 0 and size.floor_mod(result) == 0
+
+  var part = 1, rest = size
+  while rest.gcd(other) > 1 {
+    invariant part > 0 and rest > 0 and part * rest == size
+
+    common = rest.gcd(other)
+    part *= common
+    rest /= common
+  }
+
+  part
 }
 
 fn how_far(door: Door, counts: [Integer], dial: Size) -> Integer {

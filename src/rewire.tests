@@ -48,6 +48,10 @@ test "the first of the smallest changes is chosen on larger dials too" (seed: u6
   expect_first_change(tight_door(seed), [], has_solution)
 }
 
+test "the first change is chosen when the sizes share some of their primes" (seed: u64) {
+  expect_first_change(studio_door(seed, 4, [6, 8, 10, 12, 15, 18, 20, 21]), [], has_solution)
+}
+
 test "one wire is chosen in the same way from the buttons that aren't kept" (seed: u64) {
   for door in [small_door(seed), tight_door(seed)] {
     expect_first_change(door, some_buttons(door, seed), has_solution)

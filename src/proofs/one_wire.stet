@@ -69,11 +69,17 @@ spec fn Change.beats(self, best: Change?) -> Bool {
 }
 
 spec fn is_without(rest: Door, door: Door, dial: Int) -> Bool {
+  opaque
   rest.buttons == door.buttons
     and rest.dials.size == door.dials.size
     and 0 <= dial < door.dials.size
     and rest.dials[dial].size == 1
-    and every at in 0..door.dials.size { at == dial or rest.dials[at] == door.dials[at] }
+    and every at, part in rest.dials {
+      own = door.dials[at]
+      own.size.floor_mod(part.size) == 0
+        and part.start == own.start.floor_mod(part.size)
+        and part.goal == own.goal.floor_mod(part.size)
+    }
 }
 
 spec fn Ways.are_for(self, door: Door, dial: Int) -> Bool {
@@ -204,6 +210,14 @@ proof fn others_open_the_rest(door: Door, dial: Int, rest: Door, counts: [Int]) 
   require is_without(rest, door, dial), counts.size == door.buttons.size
   require sets_others(door, dial, counts)
   claim rest.left_by(counts, counts.size) == rest.goal()
+
+  prove every at, part in rest.dials { rest.left_by(counts, counts.size)[at] == part.goal } by {
+    own = door.dials[at]
+    turned = door.turned_by(counts, counts.size, at)
+    turned_further(door, rest, 0, 0, counts, counts.size, at)
+    numbers.reduce_before_adding(own.start, turned, part.size)
+    numbers.divisor_carries_over(own.start + turned, own.size, part.size)
+  }
 }
 
 proof fn first_is_a_way(rest: Door, first: [Integer]) {
