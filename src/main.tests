@@ -1092,3 +1092,52 @@ test "any other # starts a comment, even straight after a number" with scenarios
     expect run_command("", input: door) == CommandResult { stdout: expected }
   })
 }
+
+test "a rewired door that one button opens is reported so" with scenarios {
+  door = """
+    dial sun size 4 start 0 goal 1
+    dial moon size 12 start 0 goal 0
+    dial star size 10 start 0 goal 3
+    button red sun-1 star-2
+    button blue sun+2 moon+1
+    button green sun+2 moon+3 star-2
+    button gold sun+2 moon-2
+    """
+  expected = """
+    The door has 3 dials and 4 buttons.
+
+    It can't be opened. Divide this total of the dials' positions by 2:
+      star
+    No button can alter the remainder, and the goal needs a different one:
+                        total  remainder
+      at the start          0          0
+      at the goal           3          1
+      pressing red         -2          0
+      pressing blue        +0          0
+      pressing green       -2          0
+      pressing gold        +0          0
+      star going round    -10          0
+
+    1 position in 2 can be reached (240 of 480).
+
+    Each button changes nothing after a full cycle:
+      red ×20, blue ×12, green ×20, gold ×6
+    Full cycles aside, 119 combinations change nothing. Repeat and add up these lines to get them all:
+      red ×2, green ×18, gold ×3
+      blue ×1, green ×5, gold ×2
+
+    To rescue it, rewire red:
+      turn star by -1 instead of -2
+    No smaller change to one wire would do. Its line becomes:
+      button red sun-1 star-1
+
+    The rewired door opens in 7 presses:
+      red ×7
+    That's the shortest: every way with fewer presses has been ruled out.
+
+    """
+  with_tool(() => {
+    expect run_command("--search 30", input: door)
+      == CommandResult { exit_code: 1, stdout: expected }
+  })
+}
