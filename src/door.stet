@@ -138,6 +138,22 @@ pub spec fn Door.needs_at_least(self, length: Int) -> Bool {
   }
 }
 
+// Whether these are all presses of one button, and they open the door.
+pub spec fn Door.is_opened_with(self, button: Int, presses: [Int]) -> Bool {
+  0 <= button < @buttons.size
+    and (every pressed in presses { pressed == button })
+    and @is_opened_by(presses)
+}
+
+// Whether no way that presses just one button has fewer presses than this.
+pub spec fn Door.one_button_needs(self, length: Int) -> Bool {
+  every play: Play {
+    every button in 0..@buttons.size {
+      if @is_opened_with(button, play.presses) { play.presses.size >= length }
+    }
+  }
+}
+
 // Whether the presses are those that `counts` asks for, in any order.
 pub spec fn follows(presses: [Int], counts: [Integer]) -> Bool {
   every button in 0..counts.size { presses.count_of(button) == counts[button].value() }

@@ -35,6 +35,11 @@ pub spec fn Solution.opens(self, door: Door) -> Bool {
 // Nothing opens the door in fewer presses than the bound.
 pub spec fn Solution.is_bounded(self, door: Door) -> Bool { door.needs_at_least(@at_least.value()) }
 
+// The solution is no longer than any way that presses just one button.
+pub spec fn Solution.rivals_one_button(self, door: Door) -> Bool {
+  door.one_button_needs(@counts.sum(count => count.value()))
+}
+
 // A player can really make a solution's presses, however many there are.
 pub proof fn solution_can_be_played(solution: Solution, door: Door) {
   require solution.opens(door)
@@ -52,6 +57,7 @@ pub fn Verdict.solution(self) -> Solution? {
 // The search for a shortest solution keeps at most about `search_limit` positions.
 pub fn decide(door: Door, diagonal: Diagonal, search_limit: Int) -> Verdict {
   claim if result is :opens(solution) { solution.opens(door) and solution.is_bounded(door) }
+  claim if result is :opens(solution) { solution.rivals_one_button(door) }
   claim if result is :opens(solution) and solution.is_shortest() {
     door.needs_at_least(solution.counts.sum(count => count.value()))
   }
@@ -131,6 +137,7 @@ pub spec fn Rescue.rescues(self, door: Door, kept: [Text]) -> Bool {
 // The door has to be impossible, and to have a button that isn't named in `kept`.
 pub fn rescue(door: Door, diagonal: Diagonal, kept: [Text], search_limit: Int) -> Rescue {
   claim result.solution.opens(result.door) and result.solution.is_bounded(result.door)
+  claim result.solution.rivals_one_button(result.door)
 
   // The dials, their starts and their goals stay as they were, and so do all the buttons but one.
   claim result.door.dials == door.dials and result.door.buttons.size == door.buttons.size

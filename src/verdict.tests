@@ -1,5 +1,6 @@
+import random
 import ./large_model { crowded_door, has_solution, huge_door, position_after, studio_door }
-import ./model { distances, door_of, goal_of, ints, replay, small_door, start_of }
+import ./model { distances, door_of, goal_of, ints, replay, small_door, start_of, wholes }
 
 fn verdict_on(door: Door, limit: Int = 100_000) -> Verdict {
   decide(door, Diagonal.of(door), limit)
@@ -74,6 +75,26 @@ test "a search that's cut short claims no more than it has shown" (seed: u64) {
     expect replay(door, ints(solution.counts)) == goal_of(door)
     expect ints([solution.at_least])[0] <= fewest
     if solution.is_shortest() { expect ints(solution.counts).sum() == fewest }
+  }
+}
+
+test "no solution is longer than some presses of one button that open the door" (seed: u64) {
+  var rng = random.new(seed)
+  for drawn in [
+    small_door(seed),
+    studio_door(seed, 12, [27, 32, 42, 59, 60]),
+    crowded_door(seed),
+    huge_door(seed),
+  ] {
+    for most in [4, 30, Int.max_value()] {
+      var door = copy drawn, counts = List.filled(drawn.buttons.size, 0)
+      counts[rng.below(counts.size)] = rng.below(most)
+      for at, goal in position_after(drawn, wholes(counts)) { door.dials[at].goal = goal }
+
+      solution = solution_of(door, limit: rng.below(10))
+      expect position_after(door, solution.counts) == goal_of(door)
+      expect ints([solution.length()])[0] <= counts.sum()
+    }
   }
 }
 

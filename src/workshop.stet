@@ -111,7 +111,7 @@ pub fn study(
 }
 
 fn opening(subject: Str, door: Door, solution: Solution, replays: Bool) -> Text {
-  proved require solution.opens(door), solution.is_bounded(door)
+  proved require solution.opens(door), solution.is_bounded(door), solution.rivals_one_button(door)
 
   text = report.solution(subject, door, solution)
   if replays { "{text}\n{report.replay(door, solution.counts)}" } else { text }
