@@ -33,6 +33,7 @@ The owner has settled these:
 13. A kept button is never rewired.
 14. Unless every button is kept, an impossible door gets a rewiring that opens it.
 15. A name is never silently cut short.
+16. A solution is never longer than a way that presses just one button.
 
 ## Other rules
 - A door needs a dial and a button. A dial may have one position, and a button may turn nothing.
@@ -43,6 +44,8 @@ The owner has settled these:
 - Any Unicode space separates words, and a line ends with LF, CR LF or CR.
 - A button's name can't read as a turn of one of the door's dials, as `sun-1` does if there's a dial
   sun. That's taken as a forgotten name.
+- A way that presses just one button replaces the solution that was found only if it's shorter.
+  Ties go to the earliest button.
 - Of the totals that diagonalizing gives for an impossible door, the one with the fewest dials is
   shown. On a larger door than a studio door, another total may have fewer still.
 - If a studio door has a total with fewer dials than that one, the fewest are shown. Ties go to the

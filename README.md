@@ -70,8 +70,9 @@ get more dials and more wires than it needs.
 `--replay` shows where the dials point after each button's presses. `--search N` sets how many
 positions the search for a shortest solution may keep. By default that's a few seconds' worth, and
 about 500 MB. If it runs out, the report gives the best solution that it could find, and a length
-that none is below. On a door with dozens of buttons, that can be far longer than the shortest.
-With hundreds, it can be about 10^40 presses where 3 would do.
+that none is below. That solution is never longer than a way that presses just one button. But if
+the shortest way takes several buttons, even a studio door's solution can be far longer than the
+shortest. With hundreds of buttons, it can be about 10^40 presses where 3 would do.
 
 It exits with 0 if the door opens, 1 if it's impossible, 2 for wrong input and 3 if output was lost.
 
@@ -151,6 +152,7 @@ answer. So if there's a report, this is true of the figures that it was written 
 - On a studio door, no total with fewer dials does that.
 - If a solution is called shortest, nothing opens the door in fewer presses. Otherwise nothing
   opens it in fewer than the length that the report gives as a bound.
+- No solution is longer than a way that presses just one button. That includes a rewired door's.
 - The share is exact: just that many different positions can be reached, out of that many.
 - Each full cycle changes nothing, and nor does each combination that's listed after them.
 - None is left out: full cycles aside, any presses that change nothing are a sum of the listed
@@ -199,6 +201,7 @@ These are **only tested**:
 - Reading the file, the options and the exit codes.
 - A full cycle is the fewest presses of that button that change nothing.
 - The search finishes on small doors. A solution that isn't called shortest is a best effort.
+- Which solution is shown when a way with one button ties with another way.
 - Which doors count as studio doors, and how long they take.
 - Which of the totals with the fewest dials is shown, and which of the rescues with the fewest
   wires. Tests compare them with a model that tries every choice, on doors of up to 7 dials for

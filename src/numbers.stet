@@ -60,12 +60,35 @@ pub fn lcm(a: Integer, b: Integer) -> Integer { quotient(a, gcd(a, b)).mul(b) }
 // The greatest common divisor of a and b, as `of_a * a + of_b * b`.
 pub data Bezout { gcd: Integer, of_a: Integer, of_b: Integer }
 
+spec fn Bezout.is_sum_of(self, a: Integer, b: Integer) -> Bool {
+  @gcd.value() == @of_a.value() * a.value() + @of_b.value() * b.value()
+}
+
 // Euclid's algorithm, for numbers that aren't negative.
 pub fn bezout(a: Integer, b: Integer) -> Bezout {
+  claim result.is_sum_of(a, b)
+  claim if a.value() >= 0 and b.value() > 0 {
+    result.gcd.value() > 0
+      and a.value().floor_mod(result.gcd.value()) == 0
+      and b.value().floor_mod(result.gcd.value()) == 0
+  }
+
   var last = Bezout { gcd: a, of_a: whole(1), of_b: whole(0) }
   var next = Bezout { gcd: b, of_a: whole(0), of_b: whole(1) }
+  spec var in_a = (1, 0), in_b = (0, 1)
   while not next.gcd.is_zero() {
+    invariant last.is_sum_of(a, b) and next.is_sum_of(a, b)
+    invariant if a.value() >= 0 and b.value() > 0 {
+      last.gcd.value() >= 0 and next.gcd.value() >= 0
+    }
+
+    // Whatever divides the two numbers that are left divides a and b.
+    invariant a.value() == in_a.0 * last.gcd.value() + in_a.1 * next.gcd.value()
+    invariant b.value() == in_b.0 * last.gcd.value() + in_b.1 * next.gcd.value()
+
     times = quotient(last.gcd, next.gcd)
+    spec in_a = (in_a.0 * times.value() + in_a.1, in_a.0)
+    spec in_b = (in_b.0 * times.value() + in_b.1, in_b.0)
     last = Bezout {
       gcd: last.gcd.sub(times.mul(next.gcd)),
       of_a: last.of_a.sub(times.mul(next.of_a)),

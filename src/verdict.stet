@@ -6,6 +6,7 @@ import ./door { Counts, Door, Play, can_be_pressed, follows, presses_for }
 import ./explain
 import ./few_wires { rescues_need, wires_changed }
 import ./numbers
+import ./one_button
 import ./one_wire { Change }
 import ./rewire { Rewiring }
 import ./search
@@ -76,7 +77,8 @@ pub fn decide(door: Door, diagonal: Diagonal, search_limit: Int) -> Verdict {
   match diagonal.solve(door.start(), door.goal()) {
     :solved(first) => {
       findings = search.shortest(door, numbers.sum(first), search_limit)
-      counts = findings.found else shorten.shorten(door, diagonal, first, findings.at_least)
+      short = findings.found else shorten.shorten(door, diagonal, first, findings.at_least)
+      counts = one_button.improved(door, short)
       if not door.leads_to(counts, door.goal()) { panic("the solution misses the goal") }
       :opens(Solution { counts, at_least: findings.at_least })
     }
