@@ -1141,3 +1141,51 @@ test "a rewired door that one button opens is reported so" with scenarios {
       == CommandResult { exit_code: 1, stdout: expected }
   })
 }
+
+test "a start in a counted row gets a shortest solution, and its replay" with scenarios {
+  door = """
+    dial sun size 10 start 0 goal 3
+    dial moon size 8 start 0 goal 6
+    button red sun-1 moon+1
+    button blue sun-2 moon-1
+    button green sun+1
+    button gold sun-3 moon+3
+    """
+  expected = """
+    The door has 2 dials and 4 buttons.
+
+    It opens in 4 presses, in any order:
+      red ×1, blue ×3
+    That's the shortest: every way with fewer presses has been ruled out.
+
+               sun  moon
+      start      0     0
+      red ×1     9     1
+      blue ×3    3     6
+      goal       3     6
+
+    Every position can be reached (80 in all).
+
+    The starts that can open it, by their shortest solution:
+                 starts
+      0 presses       1
+      1 press         4
+      2 presses      10
+      3 presses      18
+      4 presses      22
+      more           25
+    The hardest start wasn't found. A larger --search looks further.
+
+    Each button changes nothing after a full cycle:
+      red ×40, blue ×40, green ×10, gold ×40
+    Full cycles aside, 7,999 combinations change nothing. Repeat and add up these lines to get them all:
+      red ×1, gold ×13
+      blue ×1, green ×1, gold ×3
+      green ×2, gold ×24
+
+    """
+  with_tool(() => {
+    expect run_command("--difficulty --search 55 --replay", input: door)
+      == CommandResult { stdout: expected }
+  })
+}

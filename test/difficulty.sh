@@ -59,6 +59,22 @@ expect_studio_rows 999999
 expect_count 1000000 "^  [0-9,]* press[es]*  *1$"
 expect_text "tick ×999,999"
 
+# The search runs out on this door, but the rows hold its start.
+cat > door <<'END'
+dial wheel size 1000000 start 0 goal 700001
+button a wheel+5
+button b wheel+1
+button c wheel-2
+button d wheel-3
+END
+for options in "--scramble 1" --difficulty; do
+  expect_exit 0 $options door
+  expect_text "It opens in 100,000 presses"
+  expect_count 1 "^  c ×1, d ×99,999$"
+  expect_count 0 "There may be a shorter way"
+done
+expect_text "The hardest start takes 125,001 presses"
+
 # A door with 400 dials counts fewer rows, but its own solution still makes it easier.
 lights_out 20 all | expect_exit 0 --difficulty --scramble 100
 expect_text "The hardest start wasn't found"
