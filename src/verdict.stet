@@ -2,6 +2,7 @@
 import big { Integer }
 import ./counting { values }
 import ./diagonal { Diagonal }
+import ./difficulty { Rows }
 import ./door { Counts, Door, Play, can_be_pressed, follows, presses_for }
 import ./explain
 import ./few_wires { rescues_need, wires_changed }
@@ -39,6 +40,16 @@ pub spec fn Solution.is_bounded(self, door: Door) -> Bool { door.needs_at_least(
 // The solution is no longer than any way that presses just one button.
 pub spec fn Solution.rivals_one_button(self, door: Door) -> Bool {
   door.one_button_needs(@counts.sum(count => count.value()))
+}
+
+// If the door's start is in a counted row, the solution has that row's presses, and so has its
+// bound.
+pub spec fn Solution.agrees_with(self, rows: Rows) -> Bool {
+  every length in 0..rows.counts.size {
+    if rows.door.takes(rows.door.start(), length) {
+      @counts.sum(count => count.value()) == length and @at_least.value() == length
+    }
+  }
 }
 
 // A player can really make a solution's presses, however many there are.

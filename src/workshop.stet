@@ -47,6 +47,14 @@ pub fn study(
     }
   }
 
+  // A start in a counted row is reported with just that row's number of presses, as the shortest.
+  claim Rows.of.calls.size == if shows_difficulty or target is not none { 1 } else { 0 }
+  claim every Rows.of(_, _) returned rows {
+    rows.door == door and every report.solution(subject, _, shown) returned _ {
+      subject != "It" or shown.agrees_with(rows)
+    }
+  }
+
   // An impossible door gets a rescue, unless every button is kept.
   claim report.rescue.calls.size == if result.opens or door.is_all_kept(kept) { 0 } else { 1 }
   claim before report.no_rescue() { door.is_all_kept(kept) and not door.can_be_opened() }

@@ -116,14 +116,52 @@ test "the difficulty and the scramble are true, and the rest of the report stays
     var paragraphs = full.text.split_text("\n\n").list()
     share = paragraphs.find_where(text => text.contains("can be reached")) else panic("no share")
     (rows, hardest) = reading.read_difficulty(door, paragraphs.remove(share + 1))
-    rest = paragraphs.join("\n\n")
-    ending = rest.strip_prefix("{plain.text}\n") else panic("the rest has changed: {rest}")
-
     counted = expect_true_rows(door, rows, hardest)
+
+    // Only a start in a counted row may get another solution and replay.
+    var expected = plain.text.split_text("\n\n").list()
+    if plain.opens and search.shortest(door, whole(counted), Int.max_value()).found is some(best) {
+      for at in 1..share { expected[at] = paragraphs[at] }
+      opening = own_opening(door, expected.join("\n\n"))
+      expect_true_opening(door, opening, replays: true)
+      expect opening.length == numbers.sum(best) and opening.at_least is none
+      own = own_opening(door, plain.text)
+      if own.length == opening.length { expect opening.counts == own.counts }
+    }
+
+    rest = paragraphs.join("\n\n")
+    ending =
+      rest.strip_prefix("{expected.join("\n\n")}\n") else panic("the rest has changed: {rest}")
     if reading.read_new_starts(door, ending) is some(found) {
       expect_true_new_starts(door, found, presses)
     } else {
       expect presses >= counted and ending.starts_with("No start ") and ending.lines().size == 1
+    }
+  }
+}
+
+fn own_opening(door: Door, text: Str) -> Opening {
+  :opens(opening) = reading.read_report(door, text).answer else panic("it's impossible")
+  opening
+}
+
+test "a start in a counted row gets a shortest solution, which is its own if that's as short" (
+  seed: u64,
+) {
+  door = model.small_door(seed)
+  fewest = distances(door).get(goal_of(door)) else return
+  all = model.starts_by_presses(door)
+  just_enough = all[..=fewest].sum(row => row.size)
+  for limit in [just_enough - 1, just_enough, 100_000] {
+    plain = own_opening(door, study(door, limit, true).text)
+    text = study(door, limit, true, target: :presses(0)).text.cut_text("\nTo make it take").0
+    opening = own_opening(door, text)
+    expect_true_opening(door, opening, replays: true)
+    if fewest < model.rows_within(all, limit).size {
+      expect opening.length == whole(fewest) and opening.at_least is none
+      if plain.length == whole(fewest) { expect opening.counts == plain.counts }
+    } else {
+      expect opening == plain
     }
   }
 }
