@@ -34,6 +34,7 @@ The owner has settled these:
 14. Unless every button is kept, an impossible door gets a rewiring that opens it.
 15. A name is never silently cut short.
 16. A solution is never longer than a way that presses just one button.
+17. A start in a counted row is reported with just that row's number of presses.
 
 ## Other rules
 - A door needs a dial and a button. A dial may have one position, and a button may turn nothing.
@@ -72,6 +73,8 @@ The owner has settled these:
   exit code still speaks of the door in the file.
 - Rows are counted whole, from 0 presses up, and stop before the first that would take their sum
   past the limit. Row 0 is always counted. A scramble counts them even without `--difficulty`.
+- If the door's own start is in a counted row, a solution that already has that row's presses stays.
+  Otherwise it may get any of its shortest solutions. A rewired door doesn't use the rows.
 - In a counted row, a scramble keeps the door's own start if that takes N. Otherwise it chooses the
   start with the fewest dials on their goals. Ties go to the lowest positions, compared in file
   order as in a dictionary.

@@ -136,6 +136,9 @@ Both count whole rows, up to a **limit of 1,000,000 starts**, or the number give
 a door with more than 20 dials the default is 30,000,000 ÷ (dials + 10), to keep to about 500 MB.
 A studio door takes less than about ten seconds with both options.
 
+With either option, if the door's own start is in a counted row, its solution and replay are of a
+shortest way, even if the search alone would have run out.
+
 If starts are left over, a last row, `more`, gives their number, and the hardest start isn't found.
 Nor is one past the counted rows, unless the door's own solution is called shortest and has N
 presses or more. A door with few buttons can have as many rows as starts, so a million lines.
@@ -178,6 +181,8 @@ checked on every run.
   that can be reached.
 - When the report says what the hardest start takes, some start takes that, and no start that can
   open the door takes more.
+- If the door's own start is in a counted row, its solution has just that row's presses, and is
+  called the shortest. That the solution opens it in that many is checked on every run.
 - A scrambled door differs only in its starts, and nothing opens it in fewer than the presses that
   were asked for. That its solution opens it in just that many is checked on every run.
 - `--scramble N` never answers without a start if N is a counted row, or if the door's own solution

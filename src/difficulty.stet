@@ -24,7 +24,7 @@ pub type Rows {
   claim leaves_exactly(@door, @counts.size, @more.value())
   claim reaches_exactly(@door, @counts.sum() + @more.value())
   claim @counts.size > 0 and every count in @counts { count > 0 }
-  claim are_taken(@door, @taken, @counts.size)
+  claim are_taken(@door, @taken, @counts.size) and has_all_below(@door, @taken, @counts.size)
 
 spec fn row_has_exactly(door: Door, length: Int, count: Int) -> Bool {
   are_exactly(count, start => door.takes(start, length))
@@ -98,8 +98,14 @@ pub fn Rows.hardest(self) -> Int? {
 
 // The presses that a start takes, if it has been counted.
 pub fn Rows.presses_from(self, start: [Int]) -> Int? {
-  claim if result is some(length) { @door.takes(start, length) }
+  claim if result is some(length) {
+    @door.takes(start, length)
+  } else {
+    @door.needs_from(start, @counts.size)
+  }
 
+  spec asked = Numbers { items: start }
+  prove holds(@taken, asked.items) or @door.needs_from(asked.items, @counts.size)
   @taken.get(start)
 }
 

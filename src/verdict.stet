@@ -3,10 +3,10 @@ import big { Integer }
 import ./counting { values }
 import ./diagonal { Diagonal }
 import ./difficulty { Rows }
-import ./door { Counts, Door, Play, can_be_pressed, follows, presses_for }
+import ./door { Counts, Door, Play, can_be_pressed, follows, presses_for, restarting }
 import ./explain
 import ./few_wires { rescues_need, wires_changed }
-import ./numbers
+import ./numbers { whole }
 import ./one_button
 import ./one_wire { Change }
 import ./rewire { Rewiring }
@@ -100,6 +100,29 @@ pub fn decide(door: Door, diagonal: Diagonal, search_limit: Int) -> Verdict {
       :impossible(total)
     }
   }
+}
+
+// Makes the door's own solution a shortest one, if its start is in a counted row.
+pub fn settled(own: Solution, rows: Rows) -> Solution {
+  proved require own.opens(rows.door), own.is_bounded(rows.door), own.rivals_one_button(rows.door)
+  claim result.opens(rows.door)
+    and result.is_bounded(rows.door)
+    and result.rivals_one_button(rows.door)
+  claim result.agrees_with(rows)
+
+  // Past the counted rows nothing changes, and in them, presses that are as few stay.
+  claim if rows.door.needs_from(rows.door.start(), rows.counts.size) { result == own }
+  claim if own.length() == result.length() { result.counts == own.counts }
+
+  door = rows.door
+  presses = whole(rows.presses_from(door.start()) else return own)
+  proof restarting(door, door, presses.value())
+  counts = if own.length() == presses { own.counts } else { rows.solution_from(door.start()) }
+  if not door.leads_to(counts, door.goal()) or numbers.sum(counts) != presses {
+    panic("the door doesn't open in its row's presses")
+  }
+
+  Solution { counts, at_least: presses }
 }
 
 // `door` is the door after the rewiring, and `solution` opens it.

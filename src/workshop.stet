@@ -69,14 +69,29 @@ pub fn study(
   // If the door has a solution of its own, a scramble gets the chance to use it.
   claim before scramble.scramble(_, own, _) {
     any verdict.decide(decided, _, _) returned found {
-      decided == door and (if found is :opens(solution) { own == solution })
+      decided == door
+        and (if found is :opens(solution) {
+          any verdict.settled(given, _) returned best { given == solution and own == best }
+        })
     }
   }
 
   limit = search_limit else default_search_limit(door)
   diagonal = Diagonal.of(door)
-  outcome = verdict.decide(door, diagonal, limit)
+  var outcome = verdict.decide(door, diagonal, limit)
   proof if outcome is :opens(solution) { verdict.solution_can_be_played(solution, door) }
+  idle = Idle.of(door, diagonal)
+
+  // The rows are dropped before a rescue's search, so that the two don't need memory at once.
+  var table: Text? = none, scrambled: Scramble? = none
+  if shows_difficulty or target is not none {
+    rows = Rows.of(idle, search_limit else default_row_limit(door))
+    if outcome is :opens(own) { outcome = :opens(verdict.settled(own, rows)) }
+    if shows_difficulty { table = report.difficulty(rows) }
+    if target is some(wanted) {
+      scrambled = scramble.scramble(rows, outcome.solution(), wanted)
+    }
+  }
 
   var paragraphs: List<Text> = [report.heading(door)]
   match outcome {
@@ -84,19 +99,8 @@ pub fn study(
     :impossible(total) => paragraphs.push(report.obstacle(door, total))
   }
 
-  idle = Idle.of(door, diagonal)
   paragraphs.push(report.share(door, Share.of(idle)))
-
-  // The rows are dropped before a rescue's search, so that the two don't need memory at once.
-  var scrambled: Scramble? = none
-  if shows_difficulty or target is not none {
-    rows = Rows.of(idle, search_limit else default_row_limit(door))
-    if shows_difficulty { paragraphs.push(report.difficulty(rows)) }
-    if target is some(wanted) {
-      scrambled = scramble.scramble(rows, outcome.solution(), wanted)
-    }
-  }
-
+  if table is some(text) { paragraphs.push(text) }
   paragraphs.push(report.idle_combinations(door, idle))
   if outcome is :impossible(_) {
     if door.buttons.all(button => kept.has(button.name)) {
