@@ -1189,3 +1189,118 @@ test "a start in a counted row gets a shortest solution, and its replay" with sc
       == CommandResult { stdout: expected }
   })
 }
+
+test "a larger door's rescue of many wires says that fewer may do" with scenarios {
+  door = """
+    dial d0 size 7 start 0 goal 5
+    dial d1 size 7 start 0 goal 3
+    dial d2 size 7 start 0 goal 2
+    dial d3 size 7 start 0 goal 6
+    dial d4 size 7 start 0 goal 4
+    dial d5 size 7 start 0 goal 2
+    dial d6 size 7 start 0 goal 5
+    dial d7 size 7 start 0 goal 4
+    dial d8 size 7 start 0 goal 1
+    dial d9 size 7 start 0 goal 6
+    dial d10 size 7 start 0 goal 4
+    dial d11 size 7 start 0 goal 2
+    dial d12 size 7 start 0 goal 5
+    button red d0+1 d1+2 d2+3 d3+4 d4+5 d5+6 d6+1 d7+2 d8+3 d9+4 d10+5 d11+6 d12+1
+    """
+  expected = """
+    The door has 13 dials and 1 button.
+
+    It can't be opened. Divide this total of the dials' positions by 7:
+      d0 + 2×d2
+    No button can alter the remainder, and the goal needs a different one:
+                      total  remainder
+      at the start        0          0
+      at the goal         9          2
+      pressing red       +7          0
+      d0 going round     -7          0
+      d2 going round    -14          0
+
+    1 position in 13,841,287,201 can be reached (7 of 96,889,010,407).
+
+    Each button changes nothing after a full cycle:
+      red ×7
+    Only full cycles change nothing.
+
+    To rescue it, rewire red:
+      turn d0 by -2 instead of +1
+      turn d1 by +3 instead of +2
+      turn d2 by +2 instead of +3
+      turn d3 by +6 instead of +4
+      turn d4 by +4 instead of +5
+      turn d5 by +2 instead of +6
+      turn d6 by -2 instead of +1
+      turn d7 by +4 instead of +2
+      turn d8 by +1 instead of +3
+      turn d9 by +6 instead of +4
+      turn d10 by +4 instead of +5
+      turn d11 by +2 instead of +6
+      turn d12 by -2 instead of +1
+    A change to fewer wires may do. Its line becomes:
+      button red d0-2 d1+3 d2+2 d3+6 d4+4 d5+2 d6-2 d7+4 d8+1 d9+6 d10+4 d11+2 d12-2
+
+    The rewired door opens in 1 press:
+      red ×1
+    That's the shortest: every way with fewer presses has been ruled out.
+
+    """
+  with_tool(() => {
+    expect run_command("", input: door) == CommandResult { exit_code: 1, stdout: expected }
+  })
+}
+
+test "a larger door's rescue of two wires has no warning" with scenarios {
+  door = """
+    dial d0 size 7 start 0 goal 1
+    dial d1 size 7 start 0 goal 2
+    dial d2 size 7 start 0 goal 4
+    dial d3 size 7 start 0 goal 4
+    dial d4 size 7 start 0 goal 5
+    dial d5 size 7 start 0 goal 6
+    dial d6 size 7 start 0 goal 1
+    dial d7 size 7 start 0 goal 3
+    dial d8 size 7 start 0 goal 3
+    dial d9 size 7 start 0 goal 4
+    dial d10 size 7 start 0 goal 5
+    dial d11 size 7 start 0 goal 6
+    dial d12 size 7 start 0 goal 1
+    button red d0+1 d1+2 d2+3 d3+4 d4+5 d5+6 d6+1 d7+2 d8+3 d9+4 d10+5 d11+6 d12+1
+    """
+  expected = """
+    The door has 13 dials and 1 button.
+
+    It can't be opened. Divide this total of the dials' positions by 7:
+      d0 + 2×d2
+    No button can alter the remainder, and the goal needs a different one:
+                      total  remainder
+      at the start        0          0
+      at the goal         9          2
+      pressing red       +7          0
+      d0 going round     -7          0
+      d2 going round    -14          0
+
+    1 position in 13,841,287,201 can be reached (7 of 96,889,010,407).
+
+    Each button changes nothing after a full cycle:
+      red ×7
+    Only full cycles change nothing.
+
+    To rescue it, rewire red:
+      turn d2 by +4 instead of +3
+      turn d7 by +3 instead of +2
+    Its line becomes:
+      button red d0+1 d1+2 d2+4 d3+4 d4+5 d5+6 d6+1 d7+3 d8+3 d9+4 d10+5 d11+6 d12+1
+
+    The rewired door opens in 1 press:
+      red ×1
+    That's the shortest: every way with fewer presses has been ruled out.
+
+    """
+  with_tool(() => {
+    expect run_command("", input: door) == CommandResult { exit_code: 1, stdout: expected }
+  })
+}
