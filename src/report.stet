@@ -6,6 +6,7 @@ import unicode
 import ./difficulty { Rows }
 import ./door { Door }
 import ./door_file { signed }
+import ./few_wires { wires_changed }
 import ./idle { Idle }
 import ./numbers { whole }
 import ./one_wire
@@ -17,6 +18,7 @@ import ./verdict { Rescue, Solution }
 const is_shortest = "That's the shortest: every way with fewer presses has been ruled out."
 const is_smallest = "No smaller change to one wire would do. "
 const has_fewest_wires = "No change to fewer wires of one button would do. "
+const fewer_may_do = "A change to fewer wires may do. "
 const looks_further = "A larger --search looks further."
 const hardest_not_found = "The hardest start wasn't found. {looks_further}\n"
 
@@ -158,6 +160,10 @@ fn assurance(door: Door, kept: [Text], found: Rescue) -> Str {
   claim if kept.is_empty() and door.is_studio() {
     result == is_smallest or result == has_fewest_wires
   }
+
+  // A larger door isn't searched for the fewest wires, so three or more always get a warning.
+  claim (result == fewer_may_do)
+    == (not door.is_studio() and wires_changed(door, found.door, found.rewiring.button) >= 3)
 
   if found.rewiring.is_outdone { return "" }
   match found.rewiring.merit {

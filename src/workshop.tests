@@ -55,7 +55,8 @@ test "a kept button is left alone, and only the rescue changes" (seed: u64) {
 
     // What's said of the rescue has to be as true as if no button was kept.
     :impossible(_, best, _) = reading.read_report(door, plain).answer else panic("it opens")
-    if rescue.assurance != "" {
+    if rescue.assurance != due_warning(door, rescue) {
+      expect due_warning(door, rescue) == ""
       expect rescue.assurance == best.assurance and rescue.changes.size == best.changes.size
     }
   }
@@ -86,6 +87,15 @@ test "a change isn't said to have the fewest wires if a kept button would do wit
   expect rescue_of(dials, [[0, 0, 0], [1, 0, 0]], ["b0"]) == ("b1", 3, "")
   expect rescue_of(dials, [[0, 0, 0], [1, 0, 0]], ["b1"]) == ("b0", 2, fewest)
   expect rescue_of(dials, [[0, 0, 0], [0, 0, 0]], ["b0"]) == ("b1", 2, fewest)
+}
+
+test "only a larger door's rescue of three or more wires says that fewer may do" {
+  // Either button needs a wire for each dial that's off its goal.
+  (size, wires, kept) = (each(60, 61), each(1..=4), each(0, 1))
+  dials = List.filled(wires, (size, 1))
+  (_, changed, said) = rescue_of(dials, List.filled(2, dials.map(_ => 0)), List.filled(kept, "b0"))
+  expect changed == wires
+  expect (said == "A change to fewer wires may do. ") == (size == 61 and wires >= 3)
 }
 
 test "the report is true whatever the dials are called" (seed: u64) {
@@ -316,6 +326,14 @@ fn expect_due_assurance(door: Door, rescue: Rescue) {
     expect rescue.assurance == "No change to fewer wires of one button would do. "
     expect rescue.changes.size > 1
   } else {
-    expect rescue.assurance == ""
+    expect rescue.assurance == due_warning(door, rescue)
+  }
+}
+
+fn due_warning(door: Door, rescue: Rescue) -> Str {
+  if not door.is_studio() and rescue.changes.size >= 3 {
+    "A change to fewer wires may do. "
+  } else {
+    ""
   }
 }
