@@ -62,7 +62,7 @@ The owner has settled these:
   dial of 4 becomes +2 after one step forward.
 - If one wire won't do, one of the first 32 buttons that aren't kept is rewired so that a single
   press of it finishes the door. That always works. On a larger door than a studio door, fewer wires
-  may do, and the report doesn't say that none would.
+  may do. The report says so if three or more change, whether or not buttons are kept.
 - If fewer wires than that would rescue a studio door, the fewest are changed, over all the buttons
   that aren't kept and any number of presses. Adding or removing a wire counts as changing it. Ties
   go to the earliest button, then the earliest dials. Then each wire in turn takes the fewest steps

@@ -65,7 +65,8 @@ A **studio door** has at most 12 dials and 16 buttons, and no dial of more than 
 answered within a few seconds. If it's impossible, its total has as few dials as possible. If one
 wire can't rescue it, as few wires of one button as possible are changed, and the report says "No
 change to fewer wires of one button would do." (`--keep`, below, can change that.) A larger door may
-get more dials and more wires than it needs.
+get more dials and more wires than it needs. If its rescue changes three or more wires, the report
+says "A change to fewer wires may do."
 
 `--replay` shows where the dials point after each button's presses. `--search N` sets how many
 positions the search for a shortest solution may keep. By default that's a few seconds' worth, and
@@ -168,6 +169,8 @@ answer. So if there's a report, this is true of the figures that it was written 
   button would do", that's true of every button, kept or not.
 - With no button kept, a rescue says "No smaller change" whenever up to 1,000 steps on one wire
   would do, and a studio door's rescue always has one of the two sentences.
+- A rescue says "A change to fewer wires may do" just when it changes three or more wires and the
+  door isn't a studio door.
 
 It's **proved** that a kept button is never rewired. It's also proved that an impossible door's
 report has a rescue unless every button is kept. That a working rescue is always found, so that

@@ -148,7 +148,8 @@ pub fn rescue(door: Door, kept: [Text], found: Rescue) -> Text {
     + "Its line becomes:\n  {door_file.button_line(door.dials, after)}\n"
 }
 
-// These sentences speak of every button, so they're left out if a kept one would make them false.
+// The "No change" and "No smaller" sentences speak of every button, so they're left out if a kept
+// one would make them false.
 fn assurance(door: Door, kept: [Text], found: Rescue) -> Str {
   proved require found.rescues(door, kept)
   claim if result == is_smallest {
@@ -165,6 +166,7 @@ fn assurance(door: Door, kept: [Text], found: Rescue) -> Str {
   claim (result == fewer_may_do)
     == (not door.is_studio() and wires_changed(door, found.door, found.rewiring.button) >= 3)
 
+  if not door.is_studio() and found.wire_count(door) >= 3 { return fewer_may_do }
   if found.rewiring.is_outdone { return "" }
   match found.rewiring.merit {
     :fewest_steps => is_smallest

@@ -45,6 +45,7 @@ pub fn propose(door: Door, diagonal: Diagonal, kept: [Text]) -> Rewiring {
     }
   }
 
+  claim if result.merit is :fewest_steps { result.wire_count() <= 1 }
   claim if result.merit is not :fewest_steps { one_wire.is_not_enough(door, kept) }
   claim if result.merit is :fewest_wires { rescues_need(door, kept, result.wire_count()) }
   claim if result.merit is :fewest_wires and not result.is_outdone {

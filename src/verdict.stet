@@ -128,6 +128,23 @@ pub fn settled(own: Solution, rows: Rows) -> Solution {
 // `door` is the door after the rewiring, and `solution` opens it.
 pub data Rescue { rewiring: Rewiring, door: Door, solution: Solution }
 
+// How many wires differ from this door's, which has to be the one that was rescued.
+pub fn Rescue.wire_count(self, door: Door) -> Size {
+  require @rewiring.button < min(door.buttons.size, @door.buttons.size),
+    @door.dials.size == door.dials.size
+  claim result == wires_changed(door, @door, @rewiring.button)
+
+  var count = 0
+  for dial, turn in @door.buttons[@rewiring.button].turns {
+    invariant count == range_list(0, dial)
+      .count(at => @door.turn(@rewiring.button, at) != door.turn(@rewiring.button, at))
+
+    if turn != door.buttons[@rewiring.button].turns[dial] { count += 1 }
+  }
+
+  count
+}
+
 // Whether one wire has been changed, and no smaller change to any wire would do, even a kept one.
 pub spec fn Rescue.is_smallest_for(self, door: Door) -> Bool {
   any change: Change { change.makes(door, @door) and change.is_smallest(door) }
@@ -147,7 +164,11 @@ pub spec fn Rescue.has_fewest_wires_for(self, door: Door, kept: [Text]) -> Bool 
 spec fn Rescue.has_its_merit(self, door: Door, kept: [Text]) -> Bool {
   is_outdone = @rewiring.is_outdone
   match @rewiring.merit {
-    :fewest_steps => @is_first_for(door, kept) and (is_outdone or @is_smallest_for(door))
+    :fewest_steps => {
+      wires_changed(door, @door, @rewiring.button) <= 1
+        and @is_first_for(door, kept)
+        and (is_outdone or @is_smallest_for(door))
+    }
     :fewest_wires => {
       one_wire.is_not_enough(door, kept)
         and @has_fewest_wires_for(door, kept)
