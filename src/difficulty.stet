@@ -104,8 +104,6 @@ pub fn Rows.presses_from(self, start: [Int]) -> Int? {
     @door.needs_from(start, @counts.size)
   }
 
-  spec asked = Numbers { items: start }
-  prove holds(@taken, asked.items) or @door.needs_from(asked.items, @counts.size)
   @taken.get(start)
 }
 

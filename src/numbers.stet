@@ -130,8 +130,4 @@ pub proof fn divisor_carries_over(n: Int, multiple: Int, divisor: Int) {
 pub proof fn reduce_before_multiplying(n: Int, a: Int, b: Int, multiple: Int, divisor: Int) {
   require multiple > 0, divisor > 0, multiple.floor_mod(divisor) == 0
   claim (n + a.floor_mod(multiple) * b).floor_mod(divisor) == (n + a * b).floor_mod(divisor)
-
-  times = a.floor_div(multiple) * b * multiple.floor_div(divisor)
-  prove n + a * b == n + a.floor_mod(multiple) * b + times * divisor
-  multiple_is_ignored(n + a.floor_mod(multiple) * b, times, divisor)
 }

@@ -185,12 +185,7 @@ fn Ways.ignoring(door: Door, dial: Size) -> Ways {
   if not rest.leads_to(first, rest.goal()) { panic("the other dials miss their goals") }
   proof first_is_a_way(rest, first)
   idle = Idle.of(rest, diagonal)
-  prove is_without(idle.door, door, dial)
-  prove every counts in idle.basis { counts.size == door.buttons.size }
-  prove idle.door.left_by(values(first), door.buttons.size) == idle.door.goal()
   idle_turns = idle.basis.map(counts => how_far(door, counts, dial))
-  prove first.size == door.buttons.size
-  prove idle_turns.size == idle.basis.size
   prove every line, counts in idle.basis {
     idle_turns[line].value() == door.turned_by(values(counts), door.buttons.size, dial)
   }

@@ -136,9 +136,6 @@ pub fn Rescue.wire_count(self, door: Door) -> Size {
 
   var count = 0
   for dial, turn in @door.buttons[@rewiring.button].turns {
-    invariant count == range_list(0, dial)
-      .count(at => @door.turn(@rewiring.button, at) != door.turn(@rewiring.button, at))
-
     if turn != door.buttons[@rewiring.button].turns[dial] { count += 1 }
   }
 

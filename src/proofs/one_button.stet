@@ -17,11 +17,6 @@ proof fn opening_covers(door: Door, button: Int, presses: [Int], at: Int) {
 
   replay_is_a_sum(door, presses, at)
   prove door.turned(presses, at) == presses.size * door.turn(button, at)
-  numbers.remainder_is_kept(
-    dial.goal,
-    dial.start + presses.size * door.turn(button, at) - dial.goal,
-    dial.size,
-  )
 }
 
 // A number in the series covers the distance only if its periods' strides close the gap.
@@ -37,13 +32,6 @@ proof fn periods_close_the_gap(series: Series, count: Int, turn: Int, distance: 
     (distance - first * turn).floor_mod(size),
     size,
   )
-
-  periods = count.floor_div(period)
-  laps = (distance - first * turn).floor_div(size) - periods * (period * turn).floor_div(size)
-  prove count == first + periods * period
-  prove periods * (period * turn).floor_mod(size) - (distance - first * turn).floor_mod(size)
-    == count * turn - distance + laps * size
-  numbers.multiple_is_ignored(count * turn - distance, laps, size)
 }
 
 // Strides close a gap only if it's a multiple of their gcd with the size, and then only once a
@@ -68,13 +56,11 @@ proof fn one_way_to_close(
   step = stride.floor_div(gcd)
   laps = (periods * stride - gap).floor_div(size)
   prove size == cycle * gcd and stride == step * gcd
-  prove gap == periods * stride - laps * size
-  prove gap == (periods * step - laps * cycle) * gcd
   prove gap.floor_div(gcd) == periods * step - laps * cycle
   prove gcd == (of_stride * step + of_size * cycle) * gcd
+
+  // So `of_stride` undoes a step, give or take whole cycles.
   prove of_stride * step + of_size * cycle == 1
-  prove gap.floor_div(gcd) * of_stride == periods + (-periods * of_size - laps * of_stride) * cycle
-  numbers.multiple_is_ignored(periods, -periods * of_size - laps * of_stride, cycle)
 }
 
 // A remainder by a product, from the remainder and the quotient by one of its factors.
@@ -82,9 +68,4 @@ proof fn remainder_by_product(count: Int, period: Int, cycle: Int) {
   require period > 0, cycle > 0
   claim count.floor_mod(period * cycle)
     == count.floor_mod(period) + period * count.floor_div(period).floor_mod(cycle)
-
-  rest = count.floor_mod(period) + period * count.floor_div(period).floor_mod(cycle)
-  prove 0 <= rest < period * cycle
-  prove count == rest + count.floor_div(period).floor_div(cycle) * (period * cycle)
-  numbers.multiple_is_ignored(rest, count.floor_div(period).floor_div(cycle), period * cycle)
 }

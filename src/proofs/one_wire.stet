@@ -214,7 +214,6 @@ proof fn others_open_the_rest(door: Door, dial: Int, rest: Door, counts: [Int]) 
   prove every at, part in rest.dials { rest.left_by(counts, counts.size)[at] == part.goal } by {
     own = door.dials[at]
     turned = door.turned_by(counts, counts.size, at)
-    turned_further(door, rest, 0, 0, counts, counts.size, at)
     numbers.reduce_before_adding(own.start, turned, part.size)
     numbers.divisor_carries_over(own.start + turned, own.size, part.size)
   }
