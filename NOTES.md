@@ -1,10 +1,9 @@
 # Notes
 
 ## Open questions about the spec
-- Should a rescue say that it's the smallest among the buttons that aren't kept? `--keep` is to
-  report a rescue "in the same form". But if a kept button would do with fewer steps or wires, "No
-  smaller change to one wire would do" or "No change to fewer wires of one button would do" would
-  break rule 7 or 9. On just those doors, the sentence is left out.
+- Is the promise of about 10 seconds meant to cover `--difficulty` and `--scramble` too? It's taken
+  to be for a plain run. Counting a million starts with 100 buttons can add over 20 seconds, and
+  counting fewer would change the table. README.md warns of it.
 
 The owner has settled these:
 - A press can't be undone. Buttons only go forward, and a solution's length is its presses.
@@ -13,6 +12,8 @@ The owner has settled these:
   enough. Long solutions and long waits on doors with hundreds of dials or buttons are accepted, so
   long as README.md warns of them.
 - The report lists a few combinations that change nothing, from which all the others are built.
+- Where a kept button would do with fewer steps or wires, the sentence that says none would is just
+  left out.
 
 ## Rules that must always hold
 1. Replaying a solution leaves every dial on its goal.
@@ -45,6 +46,8 @@ The owner has settled these:
 - Any Unicode space separates words, and a line ends with LF, CR LF or CR.
 - A button's name can't read as a turn of one of the door's dials, as `sun-1` does if there's a dial
   sun. That's taken as a forgotten name.
+- The same door and options always give the same report. When the search runs out, shortening a
+  solution stops after a fixed amount of arithmetic, and never by the clock.
 - A way that presses just one button replaces the solution that was found only if it's shorter.
   Ties go to the earliest button.
 - Of the totals that diagonalizing gives for an impossible door, the one with the fewest dials is

@@ -80,7 +80,8 @@ It exits with 0 if the door opens, 1 if it's impossible, 2 for wrong input and 3
 Sizes and turns go up to 2^63 - 1, and counts have no limit. A door with 100 dials and 100 buttons
 takes up to about 10 seconds if its sizes are up to 10,000, and one with 500 of each about a minute
 if they're up to 100. With larger sizes, such doors can take minutes or longer. Hundreds of
-buttons or more are slow even with few dials.
+buttons or more are slow even with few dials. Those times are for a plain run. With 100 buttons,
+`--difficulty` or `--scramble` can add about half a minute.
 
 ## Keeping buttons that are already built
 `--keep BUTTON` says that a button mustn't be rewired. Give it once for each such button:
@@ -206,11 +207,12 @@ These are **only tested**:
 - The printed report says what was found. Tests read drawn doors' reports back, replay the presses,
   work the tables out again and paste the new button line into the file. On small doors they compare
   "That's the shortest" with a player who tries everything.
-- Reading the file, the options and the exit codes.
+- Reading the file, including where a `#` is refused, and the options and the exit codes.
 - A full cycle is the fewest presses of that button that change nothing.
 - The search finishes on small doors. A solution that isn't called shortest is a best effort.
 - Which solution is shown when a way with one button ties with another way.
-- Which doors count as studio doors, and how long they take.
+- Which doors count as studio doors, and how long any door takes. test/waits.sh times a few drawn
+  doors of up to 100 dials and 100 buttons, and slow/waits.sh many more.
 - Which of the totals with the fewest dials is shown, and which of the rescues with the fewest
   wires. Tests compare them with a model that tries every choice, on doors of up to 7 dials for
   totals and 6 for rescues.
@@ -226,5 +228,6 @@ puts each answer through its check, which is in door.stet, totals.stet or plan.s
 checks the combinations and counts the positions, and src/one_wire.stet rules out smaller changes.
 For a studio door, src/explain.stet looks for the fewest dials, and src/few_wires.stet for the
 fewest wires, with src/others.stet to rule out each set of them. src/difficulty.stet counts the
-rows, and src/scramble.stet chooses a start. The lemmas are in src/proofs/. The tests' models are
+rows, and src/scramble.stet chooses a start. When src/search.stet runs out, src/shorten.stet and
+src/one_button.stet find what they can. The lemmas are in src/proofs/. The tests' models are
 src/model.tests, which tries every press, and src/large_model.tests, which does plain arithmetic.
