@@ -80,8 +80,9 @@ It exits with 0 if the door opens, 1 if it's impossible, 2 for wrong input and 3
 Sizes and turns go up to 2^63 - 1, and counts have no limit. A door with 100 dials and 100 buttons
 takes up to about 10 seconds if its sizes are up to 10,000, and one with 500 of each about a minute
 if they're up to 100. With larger sizes, such doors can take minutes or longer. Hundreds of
-buttons or more are slow even with few dials. Those times are for a plain run. With 100 buttons,
-`--difficulty` or `--scramble` can add about half a minute.
+buttons or more are slow even with few dials. Those times are for a plain run, without
+`--difficulty` or `--scramble`, and the slowest doors can run a little over. With 100 buttons,
+either option can add about half a minute.
 
 ## Keeping buttons that are already built
 `--keep BUTTON` says that a button mustn't be rewired. Give it once for each such button:
