@@ -1,0 +1,58 @@
+// What the command says of a door that opens.
+import server/scenarios { CommandResult, run_command }
+import ../main { with_tool }
+import ./observatory { observatory }
+
+test "a door that opens gets a solution" with scenarios {
+  expected = """
+    The door has 2 dials and 2 buttons.
+
+    It opens in 2 presses, in any order:
+      red ×1, blue ×1
+    That's the shortest: every way with fewer presses has been ruled out.
+
+    1 position in 2 can be reached (12 of 24).
+
+    Each button changes nothing after a full cycle:
+      red ×12, blue ×3
+    Full cycles aside, 2 combinations change nothing. Repeat and add up these lines to get them all:
+      red ×4, blue ×1
+
+    """
+  with_tool(() => {
+    expect run_command("", input: observatory) == CommandResult { stdout: expected }
+  })
+}
+
+test "a door can start open" with scenarios {
+  with_tool(() => {
+    report = run_command("", input: "dial sun size 4 start 2 goal 2\nbutton red sun+1").stdout
+    expect report.contains("It is already open: every dial starts on its goal.\n")
+    expect report.contains("Every position can be reached (4 in all).\n")
+    expect report.ends_with("  red ×4\nOnly full cycles change nothing.\n")
+  })
+}
+
+test "a solution isn't called shortest if the search was cut short" with scenarios {
+  with_tool(() => {
+    report = run_command("--search 2", input: observatory).stdout
+    expect report.contains("There may be a shorter way, but it takes at least 1 press.")
+    expect not report.contains("shortest")
+    expect run_command("--search -1", input: observatory).exit_code == 2
+  })
+}
+
+test "--replay shows the dials ending on their goals" with scenarios {
+  with_tool(() => {
+    expect run_command("--replay", input: observatory).stdout.contains("""
+      ruled out.
+
+                 sun  moon
+        start      0     0
+        red ×1     1     1
+        blue ×1    1     3
+        goal       1     3
+
+      """)
+  })
+}
