@@ -21,7 +21,8 @@ fn expect_scrambled(door: Door, found: Scramble, presses: Int) -> List<Int> {
   start_of(scrambled)
 }
 
-// The start that the ticket's words choose from a row.
+// The door's own start if the row has it, or else the one with the fewest dials on their goals.
+// Ties go to the lowest positions.
 fn chosen_from(row: [List<Int>], door: Door) -> List<Int> {
   if row.has(start_of(door)) { return start_of(door) }
   ranked = row.sorted().sorted_by(start => {

@@ -1,34 +1,10 @@
 // The option --difficulty.
 import server/scenarios { CommandResult, run_command }
 import ../main { with_tool }
-import ./observatory { observatory }
+import ./observatory { cycles, heading, observatory, report_of, rows, share, solution }
 
 test "--difficulty counts the starts by their shortest solution" with scenarios {
-  expected = """
-    The door has 2 dials and 2 buttons.
-
-    It opens in 2 presses, in any order:
-      red ×1, blue ×1
-    That's the shortest: every way with fewer presses has been ruled out.
-
-    1 position in 2 can be reached (12 of 24).
-
-    The starts that can open it, by their shortest solution:
-                 starts
-      0 presses       1
-      1 press         2
-      2 presses       3
-      3 presses       3
-      4 presses       2
-      5 presses       1
-    The hardest start takes 5 presses.
-
-    Each button changes nothing after a full cycle:
-      red ×12, blue ×3
-    Full cycles aside, 2 combinations change nothing. Repeat and add up these lines to get them all:
-      red ×4, blue ×1
-
-    """
+  expected = report_of([heading, solution, share, rows, cycles])
   with_tool(() => {
     expect run_command("--difficulty", input: observatory) == CommandResult { stdout: expected }
   })

@@ -1,42 +1,12 @@
 // How the command explains an impossible door.
 import server/scenarios { CommandResult, run_command }
 import ../main { with_tool }
-import ./observatory { observatory }
+import ./observatory { cycles, heading, impossible_observatory, report_of, rescue, share, total }
 
 test "an impossible door gets an explanation and a rescue, and exits with 1" with scenarios {
-  expected = """
-    The door has 2 dials and 2 buttons.
-
-    It can't be opened. Divide this total of the dials' positions by 2:
-      sun + moon
-    No button can alter the remainder, and the goal needs a different one:
-                        total  remainder
-      at the start          0          0
-      at the goal           3          1
-      pressing red         +2          0
-      pressing blue        +2          0
-      sun going round      -4          0
-      moon going round     -6          0
-
-    1 position in 2 can be reached (12 of 24).
-
-    Each button changes nothing after a full cycle:
-      red ×12, blue ×3
-    Full cycles aside, 2 combinations change nothing. Repeat and add up these lines to get them all:
-      red ×4, blue ×1
-
-    To rescue it, rewire blue:
-      turn sun by +1 instead of 0
-    No smaller change to one wire would do. Its line becomes:
-      button blue sun+1 moon+2
-
-    The rewired door opens in 1 press:
-      blue ×1
-    That's the shortest: every way with fewer presses has been ruled out.
-
-    """
+  expected = report_of([heading, total, share, cycles, rescue])
   with_tool(() => {
-    expect run_command("", input: observatory.replace("goal 3", "goal 2"))
+    expect run_command("", input: impossible_observatory)
       == CommandResult { exit_code: 1, stdout: expected }
   })
 }

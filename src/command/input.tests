@@ -1,7 +1,7 @@
 // How the command reads a door, and what it refuses.
 import server/scenarios { CommandResult, run_command, write_file }
 import ../main { with_tool }
-import ./observatory { observatory }
+import ./observatory { observatory, report_of, share, solution }
 
 test "reads a file or standard input" with scenarios {
   with_tool(() => {
@@ -54,21 +54,14 @@ test "any other # starts a comment, even straight after a number" with scenarios
     button blue moon+2 # was blue#2
     button spare #1 sun+2
     """
-  expected = """
-    The door has 2 dials and 3 buttons.
-
-    It opens in 2 presses, in any order:
-      red ×1, blue ×1
-    That's the shortest: every way with fewer presses has been ruled out.
-
-    1 position in 2 can be reached (12 of 24).
-
+  three_buttons = "The door has 2 dials and 3 buttons."
+  with_spare = """
     Each button changes nothing after a full cycle:
       red ×12, blue ×3, spare ×1
     Full cycles aside, 2 combinations change nothing. Repeat and add up these lines to get them all:
       red ×4, blue ×1
-
     """
+  expected = report_of([three_buttons, solution, share, with_spare])
   with_tool(() => {
     expect run_command("", input: door) == CommandResult { stdout: expected }
   })

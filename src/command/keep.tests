@@ -1,30 +1,12 @@
 // The option --keep.
 import server/scenarios { CommandResult, run_command }
 import ../main { with_tool }
-import ./observatory { observatory }
+import ./observatory {
+  cycles, heading, impossible_observatory, observatory, report_of, rescue, share, solution, total,
+}
 
 test "--keep moves the rescue to another button" with scenarios {
-  expected = """
-    The door has 2 dials and 2 buttons.
-
-    It can't be opened. Divide this total of the dials' positions by 2:
-      sun + moon
-    No button can alter the remainder, and the goal needs a different one:
-                        total  remainder
-      at the start          0          0
-      at the goal           3          1
-      pressing red         +2          0
-      pressing blue        +2          0
-      sun going round      -4          0
-      moon going round     -6          0
-
-    1 position in 2 can be reached (12 of 24).
-
-    Each button changes nothing after a full cycle:
-      red ×12, blue ×3
-    Full cycles aside, 2 combinations change nothing. Repeat and add up these lines to get them all:
-      red ×4, blue ×1
-
+  red_rewired = """
     To rescue it, rewire red:
       turn moon by +2 instead of +1
     No smaller change to one wire would do. Its line becomes:
@@ -33,10 +15,10 @@ test "--keep moves the rescue to another button" with scenarios {
     The rewired door opens in 1 press:
       red ×1
     That's the shortest: every way with fewer presses has been ruled out.
-
     """
+  expected = report_of([heading, total, share, cycles, red_rewired])
   with_tool(() => {
-    expect run_command("--keep blue", input: observatory.replace("goal 3", "goal 2"))
+    expect run_command("--keep blue", input: impossible_observatory)
       == CommandResult { exit_code: 1, stdout: expected }
   })
 }
@@ -147,65 +129,15 @@ test "a rescue of several wires leaves a kept button alone too" with scenarios {
 }
 
 test "naming a kept button twice is harmless" with scenarios {
-  expected = """
-    The door has 2 dials and 2 buttons.
-
-    It can't be opened. Divide this total of the dials' positions by 2:
-      sun + moon
-    No button can alter the remainder, and the goal needs a different one:
-                        total  remainder
-      at the start          0          0
-      at the goal           3          1
-      pressing red         +2          0
-      pressing blue        +2          0
-      sun going round      -4          0
-      moon going round     -6          0
-
-    1 position in 2 can be reached (12 of 24).
-
-    Each button changes nothing after a full cycle:
-      red ×12, blue ×3
-    Full cycles aside, 2 combinations change nothing. Repeat and add up these lines to get them all:
-      red ×4, blue ×1
-
-    To rescue it, rewire blue:
-      turn sun by +1 instead of 0
-    No smaller change to one wire would do. Its line becomes:
-      button blue sun+1 moon+2
-
-    The rewired door opens in 1 press:
-      blue ×1
-    That's the shortest: every way with fewer presses has been ruled out.
-
-    """
+  expected = report_of([heading, total, share, cycles, rescue])
   with_tool(() => {
-    expect run_command("--keep red --keep red", input: observatory.replace("goal 3", "goal 2"))
+    expect run_command("--keep red --keep red", input: impossible_observatory)
       == CommandResult { exit_code: 1, stdout: expected }
   })
 }
 
 test "with every button kept, there's no rescue, but a scramble still follows" with scenarios {
-  expected = """
-    The door has 2 dials and 2 buttons.
-
-    It can't be opened. Divide this total of the dials' positions by 2:
-      sun + moon
-    No button can alter the remainder, and the goal needs a different one:
-                        total  remainder
-      at the start          0          0
-      at the goal           3          1
-      pressing red         +2          0
-      pressing blue        +2          0
-      sun going round      -4          0
-      moon going round     -6          0
-
-    1 position in 2 can be reached (12 of 24).
-
-    Each button changes nothing after a full cycle:
-      red ×12, blue ×3
-    Full cycles aside, 2 combinations change nothing. Repeat and add up these lines to get them all:
-      red ×4, blue ×1
-
+  ending = """
     Every button is kept, so no rewiring is suggested.
 
     To make it take 4 presses without rewiring, use these lines:
@@ -215,32 +147,16 @@ test "with every button kept, there's no rescue, but a scramble still follows" w
     The scrambled door opens in 4 presses, in any order:
       red ×3, blue ×1
     That's the shortest: every way with fewer presses has been ruled out.
-
     """
+  expected = report_of([heading, total, share, cycles, ending])
   with_tool(() => {
-    expect run_command(
-      "--keep red --keep blue --scramble 4",
-      input: observatory.replace("goal 3", "goal 2"),
-    ) == CommandResult { exit_code: 1, stdout: expected }
+    expect run_command("--keep red --keep blue --scramble 4", input: impossible_observatory)
+      == CommandResult { exit_code: 1, stdout: expected }
   })
 }
 
 test "--keep makes no difference to a door that opens" with scenarios {
-  expected = """
-    The door has 2 dials and 2 buttons.
-
-    It opens in 2 presses, in any order:
-      red ×1, blue ×1
-    That's the shortest: every way with fewer presses has been ruled out.
-
-    1 position in 2 can be reached (12 of 24).
-
-    Each button changes nothing after a full cycle:
-      red ×12, blue ×3
-    Full cycles aside, 2 combinations change nothing. Repeat and add up these lines to get them all:
-      red ×4, blue ×1
-
-    """
+  expected = report_of([heading, solution, share, cycles])
   with_tool(() => {
     expect run_command("--keep red --keep blue", input: observatory)
       == CommandResult { stdout: expected }
@@ -249,7 +165,7 @@ test "--keep makes no difference to a door that opens" with scenarios {
 
 test "--keep refuses each name that isn't a button's, even if the door opens" with scenarios {
   with_tool(() => {
-    for door in [copy observatory, observatory.replace("goal 3", "goal 2")] {
+    for door in [copy observatory, impossible_observatory] {
       for wrong in ["purple", "sun", "Red", "red,blue", "-x", ""] {
         expect run_command("--keep '{wrong}'", input: door)
           == CommandResult { exit_code: 2, stderr: "dials: --keep: there's no button {wrong}\n" }

@@ -1,7 +1,10 @@
 // The option --scramble.
 import server/scenarios { CommandResult, run_command }
 import ../main { with_tool }
-import ./observatory { observatory }
+import ./observatory {
+  cycles, heading, impossible_observatory, observatory, report_of, rescue, rows, share, solution,
+  total,
+}
 
 const orrery = """
   dial sun size 4 start 2 goal 0
@@ -98,46 +101,7 @@ test "--scramble 0 puts every dial on its goal" with scenarios {
 }
 
 test "scrambling saves an impossible door, which still exits with 1" with scenarios {
-  expected = """
-    The door has 2 dials and 2 buttons.
-
-    It can't be opened. Divide this total of the dials' positions by 2:
-      sun + moon
-    No button can alter the remainder, and the goal needs a different one:
-                        total  remainder
-      at the start          0          0
-      at the goal           3          1
-      pressing red         +2          0
-      pressing blue        +2          0
-      sun going round      -4          0
-      moon going round     -6          0
-
-    1 position in 2 can be reached (12 of 24).
-
-    The starts that can open it, by their shortest solution:
-                 starts
-      0 presses       1
-      1 press         2
-      2 presses       3
-      3 presses       3
-      4 presses       2
-      5 presses       1
-    The hardest start takes 5 presses.
-
-    Each button changes nothing after a full cycle:
-      red ×12, blue ×3
-    Full cycles aside, 2 combinations change nothing. Repeat and add up these lines to get them all:
-      red ×4, blue ×1
-
-    To rescue it, rewire blue:
-      turn sun by +1 instead of 0
-    No smaller change to one wire would do. Its line becomes:
-      button blue sun+1 moon+2
-
-    The rewired door opens in 1 press:
-      blue ×1
-    That's the shortest: every way with fewer presses has been ruled out.
-
+  ending = """
     To make it take 5 presses without rewiring, use these lines:
       dial sun size 4 start 2 goal 1
       dial moon size 6 start 1 goal 2
@@ -145,13 +109,11 @@ test "scrambling saves an impossible door, which still exits with 1" with scenar
     The scrambled door opens in 5 presses, in any order:
       red ×3, blue ×2
     That's the shortest: every way with fewer presses has been ruled out.
-
     """
+  expected = report_of([heading, total, share, rows, cycles, rescue, ending])
   with_tool(() => {
-    expect run_command(
-      "--difficulty --scramble hardest",
-      input: observatory.replace("goal 3", "goal 2"),
-    ) == CommandResult { exit_code: 1, stdout: expected }
+    expect run_command("--difficulty --scramble hardest", input: impossible_observatory)
+      == CommandResult { exit_code: 1, stdout: expected }
   })
 }
 
@@ -199,23 +161,8 @@ test "a big door can be made easier, past the counted rows" with scenarios {
 }
 
 test "--scramble says when no start takes that many" with scenarios {
-  expected = """
-    The door has 2 dials and 2 buttons.
-
-    It opens in 2 presses, in any order:
-      red ×1, blue ×1
-    That's the shortest: every way with fewer presses has been ruled out.
-
-    1 position in 2 can be reached (12 of 24).
-
-    Each button changes nothing after a full cycle:
-      red ×12, blue ×3
-    Full cycles aside, 2 combinations change nothing. Repeat and add up these lines to get them all:
-      red ×4, blue ×1
-
-    No start takes 6 presses: the hardest takes 5.
-
-    """
+  ending = "No start takes 6 presses: the hardest takes 5."
+  expected = report_of([heading, solution, share, cycles, ending])
   with_tool(() => {
     expect run_command("--scramble 6 --search 12", input: observatory)
       == CommandResult { stdout: expected }
@@ -223,15 +170,7 @@ test "--scramble says when no start takes that many" with scenarios {
 }
 
 test "the hardest start isn't given while starts are left over" with scenarios {
-  expected = """
-    The door has 2 dials and 2 buttons.
-
-    It opens in 2 presses, in any order:
-      red ×1, blue ×1
-    That's the shortest: every way with fewer presses has been ruled out.
-
-    1 position in 2 can be reached (12 of 24).
-
+  first_rows = """
     The starts that can open it, by their shortest solution:
                  starts
       0 presses       1
@@ -240,15 +179,9 @@ test "the hardest start isn't given while starts are left over" with scenarios {
       3 presses       3
       more            3
     The hardest start wasn't found. A larger --search looks further.
-
-    Each button changes nothing after a full cycle:
-      red ×12, blue ×3
-    Full cycles aside, 2 combinations change nothing. Repeat and add up these lines to get them all:
-      red ×4, blue ×1
-
-    The hardest start wasn't found. A larger --search looks further.
-
     """
+  ending = "The hardest start wasn't found. A larger --search looks further."
+  expected = report_of([heading, solution, share, first_rows, cycles, ending])
   with_tool(() => {
     expect run_command("--difficulty --scramble hardest --search 10", input: observatory)
       == CommandResult { stdout: expected }

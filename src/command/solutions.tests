@@ -1,24 +1,10 @@
 // What the command says of a door that opens.
 import server/scenarios { CommandResult, run_command }
 import ../main { with_tool }
-import ./observatory { observatory }
+import ./observatory { cycles, heading, observatory, report_of, share, solution }
 
 test "a door that opens gets a solution" with scenarios {
-  expected = """
-    The door has 2 dials and 2 buttons.
-
-    It opens in 2 presses, in any order:
-      red ×1, blue ×1
-    That's the shortest: every way with fewer presses has been ruled out.
-
-    1 position in 2 can be reached (12 of 24).
-
-    Each button changes nothing after a full cycle:
-      red ×12, blue ×3
-    Full cycles aside, 2 combinations change nothing. Repeat and add up these lines to get them all:
-      red ×4, blue ×1
-
-    """
+  expected = report_of([heading, solution, share, cycles])
   with_tool(() => {
     expect run_command("", input: observatory) == CommandResult { stdout: expected }
   })
