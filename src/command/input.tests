@@ -66,3 +66,69 @@ test "any other # starts a comment, even straight after a number" with scenarios
     expect run_command("", input: door) == CommandResult { stdout: expected }
   })
 }
+
+test "a # after a turn starts a comment, even if the turn reads as another dial's name"
+    with scenarios {
+  door = """
+    dial sun size 4 start 0 goal 1
+    dial sun-1 size 2 start 0 goal 1
+    button red sun-1#backward
+    button blue sun-1+1
+    """
+  expected = """
+    The door has 2 dials and 2 buttons.
+
+    It opens in 4 presses, in any order:
+      red ×3, blue ×1
+    That's the shortest: every way with fewer presses has been ruled out.
+
+    Every position can be reached (8 in all).
+
+    Each button changes nothing after a full cycle:
+      red ×4, blue ×2
+    Only full cycles change nothing.
+
+    """
+  with_tool(() => {
+    expect run_command("", input: door) == CommandResult { stdout: expected }
+  })
+}
+
+test "a # in a wire's dial is refused" with scenarios {
+  door = """
+    dial sun size 4 start 0 goal 1
+    dial top-left size 6 start 0 goal 3
+    button red sun+1 top-left#2+1
+    """
+  with_tool(() => {
+    expect run_command("", input: door) == CommandResult {
+      exit_code: 2,
+      stderr: "dials: line 3: `top-left#2+1` can't be a name, since it has a #\n",
+    }
+  })
+}
+
+test "a file may have CR LF, its buttons first, and parts that never move" with scenarios {
+  door = "button red top-left-1 peg+5\r\nbutton dud\r\n\r\n"
+    + "dial top-left size 5 start 2 goal 2\r\ndial peg size 1 start 0 goal 0\r\n"
+  expected = """
+    The door has 2 dials and 2 buttons.
+
+    It is already open: every dial starts on its goal.
+
+             top-left  peg
+      start         2    0
+      goal          2    0
+
+    Every position can be reached (5 in all).
+
+    Each button changes nothing after a full cycle:
+      red ×5, dud ×1
+    Only full cycles change nothing.
+
+    """
+  with_tool(() => {
+    write_file("gate.txt", door)
+    expect run_command("--replay gate.txt") == CommandResult { stdout: expected }
+  })
+}

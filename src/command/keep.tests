@@ -199,3 +199,88 @@ test "--help shows --keep" with scenarios {
     expect run_command("--help").stdout.contains("  --keep BUTTON  ")
   })
 }
+
+test "a rescue isn't said to have the fewest wires if a kept button needs fewer" with scenarios {
+  door = """
+    dial sun size 4 start 0 goal 0
+    dial moon size 4 start 0 goal 1
+    button red sun+2 moon+2
+    button blue
+    """
+  expected = """
+    The door has 2 dials and 2 buttons.
+
+    It can't be opened. Divide this total of the dials' positions by 2:
+      moon
+    No button can alter the remainder, and the goal needs a different one:
+                        total  remainder
+      at the start          0          0
+      at the goal           1          1
+      pressing red         +2          0
+      pressing blue        +0          0
+      moon going round     -4          0
+
+    1 position in 8 can be reached (2 of 16).
+
+    Each button changes nothing after a full cycle:
+      red ×2, blue ×1
+    Only full cycles change nothing.
+
+    To rescue it, rewire red:
+      turn sun by 0 instead of +2
+      turn moon by +1 instead of +2
+    Its line becomes:
+      button red moon+1
+
+    The rewired door opens in 1 press:
+      red ×1
+    That's the shortest: every way with fewer presses has been ruled out.
+
+    """
+  with_tool(() => {
+    expect run_command("--keep blue", input: door)
+      == CommandResult { exit_code: 1, stdout: expected }
+  })
+}
+
+test "a rescue isn't called the smallest if a kept button needs fewer steps" with scenarios {
+  door = """
+    dial sun size 4 start 0 goal 1
+    dial moon size 4 start 0 goal 2
+    button red
+    button blue sun+1
+    """
+  expected = """
+    The door has 2 dials and 2 buttons.
+
+    It can't be opened. Divide this total of the dials' positions by 4:
+      moon
+    No button can alter the remainder, and the goal needs a different one:
+                        total  remainder
+      at the start          0          0
+      at the goal           2          2
+      pressing red         +0          0
+      pressing blue        +0          0
+      moon going round     -4          0
+
+    1 position in 4 can be reached (4 of 16).
+
+    Each button changes nothing after a full cycle:
+      red ×1, blue ×4
+    Only full cycles change nothing.
+
+    To rescue it, rewire blue:
+      turn moon by +2 instead of 0
+    Its line becomes:
+      button blue sun+1 moon+2
+
+    The rewired door opens in 1 press:
+      blue ×1
+    That's the shortest: every way with fewer presses has been ruled out.
+
+    """
+  with_tool(() => {
+    expect run_command("--keep red", input: door)
+      == CommandResult { exit_code: 1, stdout: expected }
+  })
+}

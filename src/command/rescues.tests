@@ -377,3 +377,43 @@ test "a larger door's rescue of many wires says that fewer may do" with scenario
     expect run_command("", input: door) == CommandResult { exit_code: 1, stdout: expected }
   })
 }
+
+test "a changed turn loses its whole laps, and the others keep theirs" with scenarios {
+  door = """
+    dial 1 size 4 start 0 goal 1
+    dial 2 size 4 start 0 goal 0
+    button red 1+13 2+13
+    """
+  expected = """
+    The door has 2 dials and 1 button.
+
+    It can't be opened. Divide this total of the dials' positions by 2:
+      (dial 1) + (dial 2)
+    No button can alter the remainder, and the goal needs a different one:
+                     total  remainder
+      at the start       0          0
+      at the goal        1          1
+      pressing red     +26          0
+      1 going round     -4          0
+      2 going round     -4          0
+
+    1 position in 4 can be reached (4 of 16).
+
+    Each button changes nothing after a full cycle:
+      red ×4
+    Only full cycles change nothing.
+
+    To rescue it, rewire red:
+      turn 2 by 0 instead of +13
+    No smaller change to one wire would do. Its line becomes:
+      button red 1+13
+
+    The rewired door opens in 1 press:
+      red ×1
+    That's the shortest: every way with fewer presses has been ruled out.
+
+    """
+  with_tool(() => {
+    expect run_command("", input: door) == CommandResult { exit_code: 1, stdout: expected }
+  })
+}

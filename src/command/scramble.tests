@@ -218,3 +218,17 @@ test "--scramble takes only a whole number or hardest" with scenarios {
     expect run_command("--scramble", input: observatory).exit_code == 2
   })
 }
+
+test "past the counted rows, a solution that isn't called shortest gives no start" with scenarios {
+  unsure = """
+    It opens in 2 presses, in any order:
+      red ×1, blue ×1
+    There may be a shorter way, but it takes at least 1 press. A larger --search looks further.
+    """
+  ending = "No start that takes 4 presses was found. A larger --search looks further."
+  expected = report_of([heading, unsure, share, cycles, ending])
+  with_tool(() => {
+    expect run_command("--scramble 4 --search 2", input: observatory)
+      == CommandResult { stdout: expected }
+  })
+}

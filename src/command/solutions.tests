@@ -42,3 +42,28 @@ test "--replay shows the dials ending on their goals" with scenarios {
       """)
   })
 }
+
+test "a count can be far larger than a dial" with scenarios {
+  door = """
+    dial a size 9223372036854775807 start 1 goal 0
+    dial b size 9223372036854775806 start 1 goal 0
+    button tick a+1 b+1
+    """
+  expected = """
+    The door has 2 dials and 1 button.
+
+    It opens in 85,070,591,730,234,615,838,173,535,747,377,725,441 presses:
+      tick ×85,070,591,730,234,615,838,173,535,747,377,725,441
+    That's the shortest: every way with fewer presses has been ruled out.
+
+    Every position can be reached (85,070,591,730,234,615,838,173,535,747,377,725,442 in all).
+
+    Each button changes nothing after a full cycle:
+      tick ×85,070,591,730,234,615,838,173,535,747,377,725,442
+    Only full cycles change nothing.
+
+    """
+  with_tool(() => {
+    expect run_command("", input: door) == CommandResult { stdout: expected }
+  })
+}
