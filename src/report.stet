@@ -10,10 +10,11 @@ import ./few_wires { wires_changed }
 import ./idle { Idle }
 import ./numbers { whole }
 import ./one_wire
+import ./rescue { Rescue }
 import ./scramble { Scramble, Target }
 import ./share { Share }
 import ./totals { Total, totals_need }
-import ./verdict { Rescue, Solution }
+import ./verdict { Solution }
 
 const is_shortest = "That's the shortest: every way with fewer presses has been ruled out."
 const is_smallest = "No smaller change to one wire would do. "

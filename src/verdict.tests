@@ -1,6 +1,7 @@
 import random
 import ./large_model { crowded_door, has_solution, huge_door, position_after, studio_door }
 import ./model { distances, door_of, goal_of, ints, replay, small_door, start_of, wholes }
+import ./rescue { Rescue }
 
 fn verdict_on(door: Door, limit: Int = 100_000) -> Verdict {
   decide(door, Diagonal.of(door), limit)
@@ -120,7 +121,7 @@ fn expect_solved_or_rescued(door: Door) {
     :opens(solution) => expect position_after(door, solution.counts) == goal_of(door)
     :impossible(_) => {
       expect not has_solution(door)
-      rescued = rescue(door, Diagonal.of(door), [], 200)
+      rescued = Rescue.of(door, Diagonal.of(door), [], 200)
       expect position_after(rescued.door, rescued.solution.counts) == goal_of(door)
     }
   }

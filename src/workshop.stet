@@ -4,6 +4,7 @@ import ./difficulty { Rows }
 import ./door { Door }
 import ./idle { Idle }
 import ./report
+import ./rescue { Rescue }
 import ./scramble { Scramble, Target }
 import ./share { Share }
 import ./verdict { Solution }
@@ -106,7 +107,7 @@ pub fn study(
     if door.buttons.all(button => kept.has(button.name)) {
       paragraphs.push(report.no_rescue())
     } else {
-      rescue = verdict.rescue(door, diagonal, kept, limit)
+      rescue = Rescue.of(door, diagonal, kept, limit)
       paragraphs.push(report.rescue(door, kept, rescue))
       paragraphs.push(opening("The rewired door", rescue.door, rescue.solution, replays))
     }

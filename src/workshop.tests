@@ -5,7 +5,7 @@ import ./door_file
 import ./large_model { count_reachable, count_sums, position_after, product, remainder }
 import ./model { distances, goal_of, ints, replay, start_of, wholes }
 import ./numbers { whole }
-import ./reading { Combinations, Obstacle, Opening, Rescue, Row }
+import ./reading { Combinations, Obstacle, Opening, Row }
 import ./search
 
 test "a small door's report is true for a player who tries everything" (seed: u64, replays: Bool) {
@@ -303,7 +303,7 @@ fn expect_true_combinations(door: Door, printed: Combinations) {
 }
 
 // Pastes the new line over the button's own in the file. The listed changes have to do the same.
-fn rewired_by(door: Door, rescue: Rescue) -> Door {
+fn rewired_by(door: Door, rescue: reading.Rescue) -> Door {
   button = door.buttons.find_where(each => each.name == rescue.button) else panic("no such button")
   var lines = lines_of(door), buttons = door.buttons
   lines[button] = rescue.line
@@ -319,7 +319,7 @@ fn rewired_by(door: Door, rescue: Rescue) -> Door {
 }
 
 // With no button kept, a studio door's rescue always says that nothing less would do.
-fn expect_due_assurance(door: Door, rescue: Rescue) {
+fn expect_due_assurance(door: Door, rescue: reading.Rescue) {
   if rescue.assurance == "No smaller change to one wire would do. " {
     expect rescue.changes.size == 1
   } else if door.is_studio() {
@@ -330,7 +330,7 @@ fn expect_due_assurance(door: Door, rescue: Rescue) {
   }
 }
 
-fn due_warning(door: Door, rescue: Rescue) -> Str {
+fn due_warning(door: Door, rescue: reading.Rescue) -> Str {
   if not door.is_studio() and rescue.changes.size >= 3 {
     "A change to fewer wires may do. "
   } else {

@@ -1,10 +1,11 @@
-// Proposes a small change to the wiring of an impossible door.
+// Chooses a small change to the wiring of an impossible door, and solves the rewired door.
 import ./diagonal { Diagonal }
 import ./door { Button, Door }
 import ./echelon
 import ./few_wires { rescues_need, wires_changed }
 import ./numbers { centered, whole }
 import ./one_wire { Change }
+import ./verdict { Solution }
 
 // When several wires have to change, each button that's tried costs an elimination.
 const most_buttons_tried = 32
@@ -138,4 +139,102 @@ fn finish_with(door: Door, button: Size) -> Rewiring {
     at => centered(left[at], sizes[at]).to_int() else panic("it's below the size"),
   )
   Rewiring { button, steps, merit: :best_effort }
+}
+
+// `door` is the door after the rewiring, and `solution` opens it.
+pub data Rescue { rewiring: Rewiring, door: Door, solution: Solution }
+
+// How many wires differ from this door's, which has to be the one that was rescued.
+pub fn Rescue.wire_count(self, door: Door) -> Size {
+  require @rewiring.button < min(door.buttons.size, @door.buttons.size),
+    @door.dials.size == door.dials.size
+  claim result == wires_changed(door, @door, @rewiring.button)
+
+  var count = 0
+  for dial, turn in @door.buttons[@rewiring.button].turns {
+    if turn != door.buttons[@rewiring.button].turns[dial] { count += 1 }
+  }
+
+  count
+}
+
+// Whether one wire has been changed, and no smaller change to any wire would do, even a kept one.
+pub spec fn Rescue.is_smallest_for(self, door: Door) -> Bool {
+  any change: Change { change.makes(door, @door) and change.is_smallest(door) }
+}
+
+// Whether one wire has been changed, and of the buttons that aren't kept, no smaller change would
+// do. Nor would one of the same size that comes first in a tie.
+pub spec fn Rescue.is_first_for(self, door: Door, kept: [Text]) -> Bool {
+  any change: Change { change.makes(door, @door) and change.is_first(door, kept) }
+}
+
+// Whether no change to fewer wires of any one button would do, but for those in `kept`.
+pub spec fn Rescue.has_fewest_wires_for(self, door: Door, kept: [Text]) -> Bool {
+  rescues_need(door, kept, wires_changed(door, @door, @rewiring.button))
+}
+
+spec fn Rescue.has_its_merit(self, door: Door, kept: [Text]) -> Bool {
+  is_outdone = @rewiring.is_outdone
+  match @rewiring.merit {
+    :fewest_steps => {
+      wires_changed(door, @door, @rewiring.button) <= 1
+        and @is_first_for(door, kept)
+        and (is_outdone or @is_smallest_for(door))
+    }
+    :fewest_wires => {
+      one_wire.is_not_enough(door, kept)
+        and @has_fewest_wires_for(door, kept)
+        and (is_outdone or @has_fewest_wires_for(door, []))
+    }
+    :best_effort => one_wire.is_not_enough(door, kept) and not door.is_studio()
+  }
+}
+
+// The rewired door opens, and differs from this one in just the named button, which isn't kept.
+pub spec fn Rescue.rescues(self, door: Door, kept: [Text]) -> Bool {
+  @solution.opens(@door)
+    and @door.dials == door.dials
+    and @door.buttons.size == door.buttons.size
+    and (every other in 0..door.buttons.size {
+      other == @rewiring.button or @door.buttons[other] == door.buttons[other]
+    })
+    and door.may_rewire(@rewiring.button, kept)
+    and @has_its_merit(door, kept)
+    and (if kept.is_empty() { not @rewiring.is_outdone })
+}
+
+// The door has to be impossible, and to have a button that isn't named in `kept`.
+pub fn Rescue.of(door: Door, diagonal: Diagonal, kept: [Text], search_limit: Int) -> Rescue {
+  claim result.solution.opens(result.door) and result.solution.is_bounded(result.door)
+  claim result.solution.rivals_one_button(result.door)
+
+  // The dials, their starts and their goals stay as they were, and so do all the buttons but one.
+  claim result.door.dials == door.dials and result.door.buttons.size == door.buttons.size
+  claim every other in 0..door.buttons.size {
+    other == result.rewiring.button or result.door.buttons[other] == door.buttons[other]
+  }
+
+  // A kept button is never rewired.
+  claim every at, button in door.buttons {
+    if kept.has(button.name) { result.door.buttons[at] == button }
+  }
+
+  claim if result.rewiring.merit is :fewest_steps {
+    result.is_first_for(door, kept)
+  } else {
+    one_wire.is_not_enough(door, kept)
+  }
+
+  // If one wire isn't enough for a studio door, it gets as few as possible.
+  claim if result.rewiring.merit is :fewest_wires { result.has_fewest_wires_for(door, kept) }
+  claim if door.is_studio() { result.rewiring.merit is not :best_effort }
+
+  rewiring = propose(door, diagonal, kept)
+  rewired = rewiring.applied_to(door)
+  :opens(solution) = verdict.decide(rewired, Diagonal.of(rewired), search_limit) else {
+    panic("the rewired door is still impossible")
+  }
+
+  Rescue { rewiring, door: rewired, solution }
 }
