@@ -4,15 +4,7 @@ part proofs/few_wires
 import ./dial_sets { DialSet }
 import ./door { Door }
 import ./others { Others, are_useless, changes_only }
-
-// The button is to turn each dial by `steps` more.
-pub data Change { button: Size, steps: List<Int> }
-
-// A wire that's added or removed counts as changed, since no wire is the same as a turn of 0.
-pub spec fn wires_changed(door: Door, rewired: Door, button: Int) -> Int {
-  range_list(0, door.dials.size)
-    .count(dial => rewired.turn(button, dial) != door.turn(button, dial))
-}
+import ./rewiring { Rewiring, wires_changed }
 
 // Whether every change to fewer wires of one button that isn't kept leaves the door impossible.
 pub spec fn rescues_need(door: Door, kept: [Text], wires: Int) -> Bool {
@@ -27,12 +19,12 @@ pub spec fn rescues_need(door: Door, kept: [Text], wires: Int) -> Bool {
   }
 }
 
-// Of the changes to fewer than `known` wires that open a studio door, returns one with the fewest.
-// Ties go to the earliest button, then the earliest dials, then the fewest steps for each in turn.
-pub fn first_change(door: Door, kept: [Text], known: Size) -> Change? {
-  claim if result is some(change) { door.may_rewire(change.button, kept) }
-  claim if result is some(change) {
-    rescues_need(door, kept, change.steps.count(step => step != 0))
+// Of the rewirings of fewer than `known` wires that open a studio door, returns one with the
+// fewest. Ties go to the earliest button, then the earliest dials, then the fewest steps for each
+// in turn.
+pub fn fewer_than(door: Door, kept: [Text], known: Size) -> Rewiring? {
+  claim if result is some(found) {
+    door.may_rewire(found.button, kept) and rescues_need(door, kept, found.wire_count())
   } else {
     rescues_need(door, kept, known)
   }
@@ -49,9 +41,9 @@ pub fn first_change(door: Door, kept: [Text], known: Size) -> Change? {
   }
 
   Wires { button, dials } = try best
-  steps = first_steps(door, by_button[button], dials)
-  if steps.count(step => step != 0) != size { panic("the steps are for other wires") }
-  Change { button, steps }
+  found = Rewiring { button, steps: first_steps(door, by_button[button], dials) }
+  if found.wire_count() != size { panic("the steps are for other wires") }
+  found
 }
 
 type Wires { button: Size, dials: DialSet }

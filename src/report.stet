@@ -6,11 +6,11 @@ import unicode
 import ./difficulty { Rows }
 import ./door { Door }
 import ./door_file { signed }
-import ./few_wires { wires_changed }
 import ./idle { Idle }
 import ./numbers { whole }
 import ./one_wire
 import ./rescue { Rescue }
+import ./rewiring { wires_changed }
 import ./scramble { Scramble, Target }
 import ./share { Share }
 import ./totals { Total, totals_need }
@@ -167,12 +167,11 @@ fn assurance(door: Door, kept: [Text], found: Rescue) -> Str {
   claim (result == fewer_may_do)
     == (not door.is_studio() and wires_changed(door, found.door, found.rewiring.button) >= 3)
 
-  if not door.is_studio() and found.wire_count(door) >= 3 { return fewer_may_do }
-  if found.rewiring.is_outdone { return "" }
-  match found.rewiring.merit {
+  match found.merit {
     :fewest_steps => is_smallest
     :fewest_wires => has_fewest_wires
-    :best_effort => ""
+    :many_wires => fewer_may_do
+    :outdone | :best_effort => ""
   }
 }
 
