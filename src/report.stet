@@ -29,7 +29,7 @@ pub fn heading(door: Door) -> Text {
 
 // `subject` is what to call the door.
 pub fn solution(subject: Str, door: Door, found: Solution) -> Text {
-  proved require found.opens(door), found.is_bounded(door), found.rivals_one_button(door)
+  proved require found.is_fit_to_report(door)
 
   length = found.length()
   if length.is_zero() {

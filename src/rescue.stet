@@ -24,9 +24,7 @@ pub type Merit =
 
 // The door has to be impossible, and to have a button that isn't named in `kept`.
 pub fn Rescue.of(door: Door, diagonal: Diagonal, kept: [Text], search_limit: Int) -> Rescue {
-  claim result.solution.opens(result.door) and result.solution.is_bounded(result.door)
-  claim result.solution.rivals_one_button(result.door)
-  claim result.rescues(door, kept)
+  claim result.solution.is_fit_to_report(result.door) and result.rescues(door, kept)
 
   // A kept button is never rewired.
   claim every at, button in door.buttons {

@@ -1,9 +1,7 @@
 // Moves a door's start, so that it takes as many presses as the designer asks for.
 import ./difficulty { Rows, is_hardest }
-import ./door {
-  Counts, Door, Play, Position, moved, own_start_has_a_way, pressing_saves_little, restarting,
-}
-import ./numbers { is_less, sum, whole }
+import ./door { Door, Play, moved, own_start_has_a_way, pressing_saves_little, restarting }
+import ./numbers { is_less, whole }
 import ./verdict { Solution }
 
 pub type Target = presses(Presses) | hardest
@@ -32,10 +30,8 @@ pub data Scrambled { door: Door, solution: Solution }
 // Only the starts have changed. The door now opens in this many presses, and in no fewer.
 spec fn Scrambled.takes(self, door: Door, presses: Int) -> Bool {
   door.is_restarted_as(@door)
-    and @solution.opens(@door)
-    and @solution.counts.sum(count => count.value()) == presses
-    and @solution.at_least.value() == presses
-    and @solution.is_bounded(@door)
+    and @solution.is_fit_to_report(@door)
+    and @solution.is_shortest_at(presses)
 }
 
 pub type Scramble =
@@ -120,14 +116,10 @@ fn from_row(rows: Rows, own: Solution?, presses: Int) -> Scrambled {
 
   door = rows.door
   stays = rows.presses_from(door.start()) == presses
-  start = if stays { door.start() } else { rows.most_scrambled(presses) }
-  counts = if stays and own is some(solution) and solution.length() == whole(presses) {
-    solution.counts
-  } else {
-    rows.solution_from(start)
-  }
-
-  checked(door, start, counts, presses)
+  scrambled = door.starting_at(if stays { door.start() } else { rows.most_scrambled(presses) })
+  proof restarting(door, scrambled, presses)
+  solution = Solution.from_row(rows, scrambled, presses, if stays { own } else { none })
+  Scrambled { door: scrambled, solution }
 }
 
 // Makes all but the last of a shortest solution's presses. What's left is a shortest solution too,
@@ -151,18 +143,8 @@ fn part_way(door: Door, shortest: Solution, presses: Int) -> Scrambled {
     extra = extra.sub(made)
   }
 
-  checked(door, start, left, presses)
-}
-
-fn checked(door: Door, start: Position, counts: Counts, presses: Int) -> Scrambled {
-  proved require door.needs_from(start, presses)
-  claim result.takes(door, presses)
-
+  prove door.needs_from(start, presses)
   scrambled = door.starting_at(start)
   proof restarting(door, scrambled, presses)
-  if not scrambled.leads_to(counts, door.goal()) or sum(counts) != whole(presses) {
-    panic("the scrambled door doesn't open in that many presses")
-  }
-
-  Scrambled { door: scrambled, solution: Solution { counts, at_least: whole(presses) } }
+  Scrambled { door: scrambled, solution: Solution.checked(scrambled, left, presses) }
 }

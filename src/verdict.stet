@@ -39,13 +39,20 @@ pub spec fn Solution.rivals_one_button(self, door: Door) -> Bool {
   door.one_button_needs(@counts.sum(count => count.value()))
 }
 
-// If the door's start is in a counted row, the solution has that row's presses, and so has its
-// bound.
+// What has to be true of every solution that's reported.
+pub spec fn Solution.is_fit_to_report(self, door: Door) -> Bool {
+  @opens(door) and @is_bounded(door) and @rivals_one_button(door)
+}
+
+// The solution has this many presses, and so has its bound, so it's called the shortest.
+pub spec fn Solution.is_shortest_at(self, presses: Int) -> Bool {
+  @counts.sum(count => count.value()) == presses and @at_least.value() == presses
+}
+
+// If the door's start is in a counted row, the solution has that row's presses, as the shortest.
 pub spec fn Solution.agrees_with(self, rows: Rows) -> Bool {
   every length in 0..rows.counts.size {
-    if rows.door.takes(rows.door.start(), length) {
-      @counts.sum(count => count.value()) == length and @at_least.value() == length
-    }
+    if rows.door.takes(rows.door.start(), length) { @is_shortest_at(length) }
   }
 }
 
@@ -65,11 +72,7 @@ pub fn Verdict.solution(self) -> Solution? {
 
 // The search for a shortest solution keeps at most about `search_limit` positions.
 pub fn decide(door: Door, diagonal: Diagonal, search_limit: Int) -> Verdict {
-  claim if result is :opens(solution) { solution.opens(door) and solution.is_bounded(door) }
-  claim if result is :opens(solution) { solution.rivals_one_button(door) }
-  claim if result is :opens(solution) and solution.is_shortest() {
-    door.needs_at_least(solution.counts.sum(count => count.value()))
-  }
+  claim if result is :opens(solution) { solution.is_fit_to_report(door) }
 
   // An impossible door comes with a total whose remainder no presses alter, and really can't open.
   claim if result is :impossible(total) { total.blocks(door) }
@@ -100,24 +103,42 @@ pub fn decide(door: Door, diagonal: Diagonal, search_limit: Int) -> Verdict {
 }
 
 // Makes the door's own solution a shortest one, if its start is in a counted row.
-pub fn settled(own: Solution, rows: Rows) -> Solution {
-  proved require own.opens(rows.door), own.is_bounded(rows.door), own.rivals_one_button(rows.door)
-  claim result.opens(rows.door)
-    and result.is_bounded(rows.door)
-    and result.rivals_one_button(rows.door)
-  claim result.agrees_with(rows)
+pub fn Solution.improved_by(self, rows: Rows) -> Solution {
+  proved require @is_fit_to_report(rows.door)
+  claim result.is_fit_to_report(rows.door) and result.agrees_with(rows)
 
   // Past the counted rows nothing changes, and in them, presses that are as few stay.
-  claim if rows.door.needs_from(rows.door.start(), rows.counts.size) { result == own }
-  claim if own.length() == result.length() { result.counts == own.counts }
+  claim if rows.door.needs_from(rows.door.start(), rows.counts.size) { result == self }
+  claim if @length() == result.length() { result.counts == @counts }
 
-  door = rows.door
-  presses = whole(rows.presses_from(door.start()) else return own)
-  proof restarting(door, door, presses.value())
-  counts = if own.length() == presses { own.counts } else { rows.solution_from(door.start()) }
-  if not door.leads_to(counts, door.goal()) or numbers.sum(counts) != presses {
-    panic("the door doesn't open in its row's presses")
+  presses = rows.presses_from(rows.door.start()) else return self
+  proof restarting(rows.door, rows.door, presses)
+  Solution.from_row(rows, rows.door, presses, self)
+}
+
+// A shortest solution for the rows' door, or a scramble of it, whose start is in this counted row.
+// The presses of a `known` solution stay if they're as few.
+pub fn Solution.from_row(rows: Rows, door: Door, presses: Int, known: Solution?) -> Solution {
+  proved require door.needs_at_least(presses)
+  claim result.is_fit_to_report(door) and result.is_shortest_at(presses)
+
+  counts = if known is some(solution) and solution.length() == whole(presses) {
+    solution.counts
+  } else {
+    rows.solution_from(door.start())
   }
 
-  Solution { counts, at_least: presses }
+  Solution.checked(door, counts, presses)
+}
+
+// Replays counts that should open the door in the fewest presses that it needs.
+pub fn Solution.checked(door: Door, counts: Counts, presses: Int) -> Solution {
+  proved require door.needs_at_least(presses)
+  claim result.is_fit_to_report(door) and result.is_shortest_at(presses) and result.counts == counts
+
+  if not door.leads_to(counts, door.goal()) or numbers.sum(counts) != whole(presses) {
+    panic("the door doesn't open in that many presses")
+  }
+
+  Solution { counts, at_least: whole(presses) }
 }

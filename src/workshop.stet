@@ -72,7 +72,7 @@ pub fn study(
     any verdict.decide(decided, _, _) returned found {
       decided == door
         and (if found is :opens(solution) {
-          any verdict.settled(given, _) returned best { given == solution and own == best }
+          any Solution.improved_by(given, _) returned best { given == solution and own == best }
         })
     }
   }
@@ -87,7 +87,7 @@ pub fn study(
   var table: Text? = none, scrambled: Scramble? = none
   if shows_difficulty or target is not none {
     rows = Rows.of(idle, search_limit else default_row_limit(door))
-    if outcome is :opens(own) { outcome = :opens(verdict.settled(own, rows)) }
+    if outcome is :opens(own) { outcome = :opens(own.improved_by(rows)) }
     if shows_difficulty { table = report.difficulty(rows) }
     if target is some(wanted) {
       scrambled = scramble.scramble(rows, outcome.solution(), wanted)
@@ -124,7 +124,7 @@ pub fn study(
 }
 
 fn opening(subject: Str, door: Door, solution: Solution, replays: Bool) -> Text {
-  proved require solution.opens(door), solution.is_bounded(door), solution.rivals_one_button(door)
+  proved require solution.is_fit_to_report(door)
 
   text = report.solution(subject, door, solution)
   if replays { "{text}\n{report.replay(door, solution.counts)}" } else { text }
