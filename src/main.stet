@@ -1,6 +1,7 @@
 import cli
 import io
 import system
+import ./analysis { Request }
 import ./door_file
 import ./scramble { Target }
 import ./workshop
@@ -53,8 +54,14 @@ fn main() -> u8 {
 
   if not unknown.is_empty() { return exit_bad_input }
 
-  study =
-    workshop.study(door, options.search, options.replay, options.difficulty, options.scramble, kept)
+  study = workshop.study(door, Request {
+    search_limit: options.search,
+    replays: options.replay,
+    shows_difficulty: options.difficulty,
+    target: options.scramble,
+    kept,
+  })
+
   io.with_stdout(print => print(study.text)) catch e {
     return complain(exit_lost_output, "the output is incomplete: {e}")
   }

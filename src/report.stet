@@ -27,17 +27,23 @@ pub fn heading(door: Door) -> Text {
   "The door has {door.dials.size.with_noun("dial")} and {door.buttons.size.with_noun("button")}.\n"
 }
 
-// `subject` is what to call the door.
-pub fn solution(subject: Str, door: Door, found: Solution) -> Text {
+// Which door a solution opens, and what the report calls it.
+pub table Subject | words: Str {
+  own             | "It"
+  rewired         | "The rewired door"
+  scrambled       | "The scrambled door"
+}
+
+pub fn solution(subject: Subject, door: Door, found: Solution) -> Text {
   proved require found.is_fit_to_report(door)
 
   length = found.length()
   if length.is_zero() {
-    return "{subject} is already open: every dial starts on its goal.\n"
+    return "{subject.words} is already open: every dial starts on its goal.\n"
   }
 
   order = if found.counts.count(count => not count.is_zero()) > 1 { ", in any order" } else { "" }
-  "{subject} opens in {presses(length)}{order}:\n  {combination(door, found.counts)}\n"
+  "{subject.words} opens in {presses(length)}{order}:\n  {combination(door, found.counts)}\n"
     + "{standing(door, found)}\n"
 }
 

@@ -24,12 +24,7 @@ pub type Merit =
 
 // The door has to be impossible, and to have a button that isn't named in `kept`.
 pub fn Rescue.of(door: Door, diagonal: Diagonal, kept: [Text], search_limit: Int) -> Rescue {
-  claim result.solution.is_fit_to_report(result.door) and result.rescues(door, kept)
-
-  // A kept button is never rewired.
-  claim every at, button in door.buttons {
-    if kept.has(button.name) { result.door.buttons[at] == button }
-  }
+  claim result.rescues(door, kept)
 
   (rewiring, merit) = propose(door, diagonal, kept)
   rewired = rewiring.applied_to(door)
@@ -42,15 +37,24 @@ pub fn Rescue.of(door: Door, diagonal: Diagonal, kept: [Text], search_limit: Int
 
 // The rewired door opens, and differs from this one in just the named button, which isn't kept.
 pub spec fn Rescue.rescues(self, door: Door, kept: [Text]) -> Bool {
-  @solution.opens(@door)
+  @solution.is_fit_to_report(@door)
+    and @door.can_be_opened()
     and @door.dials == door.dials
     and @door.buttons.size == door.buttons.size
     and (every other in 0..door.buttons.size {
       other == @rewiring.button or @door.buttons[other] == door.buttons[other]
     })
     and door.may_rewire(@rewiring.button, kept)
+    and @leaves_alone(door, kept)
     and @is_small_for(door, kept)
     and @has_its_merit(door, kept)
+}
+
+// No button that's kept is any different on the rewired door.
+spec fn Rescue.leaves_alone(self, door: Door, kept: [Text]) -> Bool {
+  every at, button in door.buttons {
+    if kept.has(button.name) { @door.buttons.get(at) == button }
+  }
 }
 
 // One wire changes if that's enough. If it isn't, a studio door gets as few as possible.

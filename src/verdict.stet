@@ -70,20 +70,21 @@ pub fn Verdict.solution(self) -> Solution? {
   if self is :opens(solution) { solution } else { none }
 }
 
+pub spec fn Verdict.is_true_of(self, door: Door) -> Bool {
+  match self {
+    :opens(solution) => door.can_be_opened() and solution.is_fit_to_report(door)
+
+    // No presses alter the total's remainder, and on a studio door no total with fewer dials would
+    // do.
+    :impossible(total) => not door.can_be_opened()
+      and total.blocks(door)
+      and (if door.is_studio() { totals_need(door, total.dial_count()) })
+  }
+}
+
 // The search for a shortest solution keeps at most about `search_limit` positions.
 pub fn decide(door: Door, diagonal: Diagonal, search_limit: Int) -> Verdict {
-  claim if result is :opens(solution) { solution.is_fit_to_report(door) }
-
-  // An impossible door comes with a total whose remainder no presses alter, and really can't open.
-  claim if result is :impossible(total) { total.blocks(door) }
-  claim if result is :impossible(_) {
-    every play: Play { not door.is_opened_by(play.presses) }
-  }
-
-  // A studio door is never explained with more dials than it needs.
-  claim if result is :impossible(total) and door.is_studio() {
-    totals_need(door, total.dial_count())
-  }
+  claim result.is_true_of(door)
 
   match diagonal.solve(door.start(), door.goal()) {
     :solved(first) => {
@@ -91,7 +92,9 @@ pub fn decide(door: Door, diagonal: Diagonal, search_limit: Int) -> Verdict {
       short = findings.found else shorten.shorten(door, diagonal, first, findings.at_least)
       counts = one_button.improved(door, short)
       if not door.leads_to(counts, door.goal()) { panic("the solution misses the goal") }
-      :opens(Solution { counts, at_least: findings.at_least })
+      solution = Solution { counts, at_least: findings.at_least }
+      proof solution_can_be_played(solution, door)
+      :opens(solution)
     }
     :blocked(obstacles) => {
       first = explain.simplest(door, obstacles)

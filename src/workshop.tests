@@ -8,6 +8,8 @@ import ./numbers { whole }
 import ./reading { Combinations, Obstacle, Opening, Row }
 import ./search
 
+const quick_replay = Request { search_limit: 200, replays: true }
+
 test "a small door's report is true for a player who tries everything" (seed: u64, replays: Bool) {
   door = model.small_door(seed)
   for limit in [0, 3, 100_000] {
@@ -45,8 +47,8 @@ test "a kept button is left alone, and only the rescue changes" (seed: u64) {
     large_model.huge_door(seed),
   ] {
     kept = model.some_buttons(door, seed)
-    plain = study(door, 200, true).text
-    text = study(door, 200, true, kept: kept).text
+    plain = study(door, quick_replay).text
+    text = study(door, Request { ..quick_replay, kept }).text
     expect text.cut_text("To rescue it").0 == plain.cut_text("To rescue it").0
 
     :impossible(_, rescue, opening) = reading.read_report(door, text).answer else continue
@@ -65,7 +67,7 @@ test "a kept button is left alone, and only the rescue changes" (seed: u64) {
 // The button that's rewired, how many wires change and what's said of that.
 fn rescue_of(dials: [(Int, Int)], turns: [List<Int>], kept: [Text]) -> (Text, Int, Text) {
   door = model.door_of(dials, turns)
-  text = study(door, 200, false, kept: kept).text
+  text = study(door, Request { search_limit: 200, kept }).text
   :impossible(_, rescue, _) = reading.read_report(door, text).answer else panic("it opens")
   (rescue.button, rescue.changes.size, rescue.assurance)
 }
@@ -119,8 +121,9 @@ test "the difficulty and the scramble are true, and the rest of the report stays
     large_model.huge_door(seed),
   ] {
     presses = Int(asked % 8)
-    plain = study(door, 200, true)
-    full = study(door, 200, true, true, :presses(presses))
+    plain = study(door, quick_replay)
+    full =
+      study(door, Request { ..quick_replay, shows_difficulty: true, target: :presses(presses) })
     expect full.opens == plain.opens
 
     var paragraphs = full.text.split_text("\n\n").list()
@@ -163,8 +166,10 @@ test "a start in a counted row gets a shortest solution, which is its own if tha
   all = model.starts_by_presses(door)
   just_enough = all[..=fewest].sum(row => row.size)
   for limit in [just_enough - 1, just_enough, 100_000] {
-    plain = own_opening(door, study(door, limit, true).text)
-    text = study(door, limit, true, target: :presses(0)).text.cut_text("\nTo make it take").0
+    request = Request { search_limit: limit, replays: true }
+    plain = own_opening(door, study(door, request).text)
+    text =
+      study(door, Request { ..request, target: :presses(0) }).text.cut_text("\nTo make it take").0
     opening = own_opening(door, text)
     expect_true_opening(door, opening, replays: true)
     if fewest < model.rows_within(all, limit).size {
@@ -206,7 +211,8 @@ fn expect_true_new_starts(door: Door, found: reading.NewStarts, presses: Int) {
 
 // Returns the door that the report opens, which may be the rewired one, and how it opens it.
 fn expect_true_report(door: Door, limit: Int, replays: Bool) -> (Door, Opening) {
-  found = study(door_file.parse(lines_of(door).join("\n")), limit, replays)
+  found =
+    study(door_file.parse(lines_of(door).join("\n")), Request { search_limit: limit, replays })
   printed = reading.read_report(door, found.text)
   expect found.opens == (printed.answer is :opens(_))
   expect_true_share(door, printed.share)
