@@ -8,8 +8,8 @@ import ./door { Button, Dial, Door }
 // `line` is none for a mistake in the file as a whole.
 pub data Mistake { line: Int?, message: Text }
 
-// `words` stop at the first #. If that cuts the last of them short, `cut_word` is the whole of it.
-type Line { number: Int, words: List<Text>, cut_word: Text? }
+// `words` are those of `text` before its comment.
+type Line { number: Int, text: Text, words: List<Text> }
 
 fn Line.mistake(self, message: Str) -> Mistake { Mistake { line: @number, message } }
 
@@ -20,6 +20,7 @@ pub fn parse(text: Str) -> Door {
     if line.words[0] == "button" {
       button_lines.push(line)
     } else if line.words[0] == "dial" {
+      check_comment(line, dial_indexes)
       dial = parse_dial(line)
       if dial_indexes.has(dial.name) { fail line.mistake("there's already a dial {dial.name}") }
       dial_indexes[dial.name] = dials.size
@@ -31,6 +32,7 @@ pub fn parse(text: Str) -> Door {
 
   var buttons = List<Button>(), names = Set<Text>()
   for line in button_lines {
+    check_comment(line, dial_indexes)
     button = parse_button(line, dial_indexes)
     if names.has(button.name) { fail line.mistake("there's already a button {button.name}") }
     names.add(button.name)
@@ -53,23 +55,13 @@ fn lines_with_words(text: Str) -> List<Line> {
   for index, line in text.replace("\r\n", "\n").replace("\r", "\n").lines() {
     (content, _) = line.cut('#')
     words = unicode.words(content).map(word => copy word)
-    if words.is_empty() { continue }
-    last = unicode.words(line)[words.size - 1]
-    lines.push(Line { number: index + 1, words, cut_word: if last.has('#') { last } else { none } })
+    if not words.is_empty() { lines.push(Line { number: index + 1, text: line, words }) }
   }
 
   lines
 }
 
-// The line has to end in a name. A # that touches it was meant as part of it.
-fn check_last_name(line: Line) {
-  if line.cut_word is some(word) {
-    fail line.mistake("`{word}` can't be a name, since it has a #")
-  }
-}
-
 fn parse_dial(line: Line) -> Dial {
-  if line.words.size == 2 { check_last_name(line) }
   [_, name, "size", size_word, "start", start_word, "goal", goal_word] =
     line.words else fail line.mistake("expected `dial NAME size N start N goal N`")
 
@@ -82,16 +74,10 @@ fn parse_dial(line: Line) -> Dial {
 
 fn parse_button(line: Line, dial_indexes: Map<Text, Size>) -> Button {
   [_, name, ..] = line.words else fail line.mistake("expected `button NAME DIAL+N DIAL-N ...`")
-  if line.words.size == 2 or ends_in_name(line.words[line.words.size - 1], dial_indexes) {
-    check_last_name(line)
-  }
-
   check_name(line, name)
 
   // A button whose name was forgotten would otherwise lose its first wire.
-  if split_wire(name) is some((dial, turn))
-      and dial_indexes.has(dial)
-      and turn.to_int() is not none {
+  if dial_turned_by(name, dial_indexes) is some(dial) {
     fail line.mistake("`{name}` can't be a button's name, since it reads as a turn of {dial}")
   }
 
@@ -114,19 +100,49 @@ fn split_wire(word: Str) -> (Str, Str)? {
   if sign == 0 { none } else { (word[..sign], word[sign..]) }
 }
 
-// Whether a wire stops before its turn. That's not always plain, since `a-1` may be a dial's name.
-fn ends_in_name(wire: Str, dial_indexes: Map<Text, Size>) -> Bool {
-  (dial, turn) = split_wire(wire) else return true
-  if dial_indexes.has(dial) and turn.to_int() is not none { return false }
-  looks_like_turn = wire.has('+') or turn[1..].bytes.all(byte => byte.is_digit())
-  not looks_like_turn or dial_indexes.any((name, _) => name.starts_with(wire))
+// If a word reads as a turn of one of the door's dials, returns that dial's name.
+fn dial_turned_by(word: Str, dial_indexes: Map<Text, Size>) -> Str? {
+  (dial, turn) = try split_wire(word)
+  if dial_indexes.has(dial) and turn.to_int() is not none { dial } else { none }
 }
 
 // Refusing a plus catches a button whose name was forgotten, as in `button sun+1 moon+1`.
 fn check_name(line: Line, name: Str) {
+  if name.has('#') {
+    fail line.mistake("`{name}` can't be a name, since it has a #")
+  }
+
   if name.has('+') or name.char_list().any(char => char.is_unsafe_to_print()) {
     fail line.mistake("`{name}` can't be a name, since it has a + or a control character")
   }
+}
+
+// A # that touches a name was meant as part of it, so the whole word is checked as a name. Any
+// other # starts a comment.
+fn check_comment(line: Line, dial_indexes: Map<Text, Size>) {
+  whole_word = unicode.words(line.text)[line.words.size - 1]
+  if not whole_word.has('#') { return }
+
+  touches_name = match line.words {
+    [_, _] => true  // The second word is the line's own name.
+    ["button", _, .., wire] => stops_in_dial(wire, dial_indexes)
+    else => false
+  }
+
+  if touches_name { check_name(line, whole_word) }
+}
+
+// Whether a wire that a # has cut short stops in its dial's name, and not after its turn.
+fn stops_in_dial(wire: Str, dial_indexes: Map<Text, Size>) -> Bool {
+  if dial_turned_by(wire, dial_indexes) is not none { return false }
+
+  // The line is wrong either way, so what's left only picks the more helpful message. A word that
+  // begins a dial's name, as `a-1` does `a-1b`, or that has no sign, is taken for a name.
+  if dial_indexes.any((name, _) => name.starts_with(wire)) { return true }
+  (_, turn) = split_wire(wire) else return true
+
+  // So is `top-left`. But no name has a +, and `moon-1` is more likely a turn of a missing dial.
+  not wire.has('+') and not turn[1..].bytes.all(byte => byte.is_digit())
 }
 
 fn parse_number(line: Line, what: Str, word: Str, low: Int, high: Int) -> Int {
