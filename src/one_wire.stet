@@ -179,7 +179,7 @@ type Ways {
 fn Ways.ignoring(door: Door, dial: Size) -> Ways {
   claim result.are_for(door, dial)
 
-  rest = without(door, dial)
+  rest = simplified_for(door, dial)
   diagonal = Diagonal.of(rest)
   :solved(first) = diagonal.solve(rest.start(), rest.goal()) else panic("a total leaves it out")
   if not rest.leads_to(first, rest.goal()) { panic("the other dials miss their goals") }
@@ -193,11 +193,20 @@ fn Ways.ignoring(door: Door, dial: Size) -> Ways {
   Ways { first, idle, first_turns: how_far(door, first, dial), idle_turns }
 }
 
-// A dial with one position is always on its goal. The other dials' sizes keep only the primes that
-// this one's has. The rest can be put right without turning it, and would make the numbers huge.
-fn without(door: Door, dial: Size) -> Door {
+// A door with smaller numbers, on which to look for the ways to set every dial but this one. This
+// dial gets one position, so that it's always on its goal. Each other dial's size shrinks to the
+// part that has only primes of this dial's size.
+//
+// No rescue is lost. Each new size divides the old one, so presses that set the other dials of the
+// real door set them here too. `others_open_the_rest` proves that.
+//
+// Nor is a false one gained. No total leaves this dial out, so some presses set the parts that were
+// dropped. Those parts share no prime with what's left or with this dial, so by the Chinese
+// remainder theorem they can be set without disturbing either. That isn't proved, but the rewired
+// door is solved afresh before it's reported.
+fn simplified_for(door: Door, dial: Size) -> Door {
   require dial < door.dials.size
-  claim is_without(result, door, dial)
+  claim is_simplified_for(result, door, dial)
 
   dials = List.filled_by(door.dials.size, at => {
     other = door.dials[at]

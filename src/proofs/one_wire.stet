@@ -68,7 +68,9 @@ spec fn Change.beats(self, best: Change?) -> Bool {
   if best is some(found) { @comes_before(found) } else { @distance() <= 1000 }
 }
 
-spec fn is_without(rest: Door, door: Door, dial: Int) -> Bool {
+// Whether `rest` is the door with one position on this dial, and a divisor of its size on each
+// other.
+spec fn is_simplified_for(rest: Door, door: Door, dial: Int) -> Bool {
   opaque
   rest.buttons == door.buttons
     and rest.dials.size == door.dials.size
@@ -84,7 +86,7 @@ spec fn is_without(rest: Door, door: Door, dial: Int) -> Bool {
 
 spec fn Ways.are_for(self, door: Door, dial: Int) -> Bool {
   size = door.buttons.size
-  is_without(@idle.door, door, dial)
+  is_simplified_for(@idle.door, door, dial)
     and @first.size == size
     and @idle.door.left_by(values(@first), size) == @idle.door.goal()
     and @first_turns.value() == door.turned_by(values(@first), size, dial)
@@ -207,7 +209,7 @@ proof fn total_stays_in_the_way(door: Door, dial: Int, total: Total) {
 }
 
 proof fn others_open_the_rest(door: Door, dial: Int, rest: Door, counts: [Int]) {
-  require is_without(rest, door, dial), counts.size == door.buttons.size
+  require is_simplified_for(rest, door, dial), counts.size == door.buttons.size
   require sets_others(door, dial, counts)
   claim rest.left_by(counts, counts.size) == rest.goal()
 
