@@ -170,16 +170,6 @@ fn Dial.advance(self, from: Int, turn: Int, count: Int) -> Int {
   Int((i128(count) * turn + from).floor_mod(@size))
 }
 
-// The product of the sizes of as many of the first dials as fit in an Int.
-fn product_of_first(dials: [Dial]) -> Int {
-  require dials.size > 0
-  claim result > 0 and result.floor_mod(dials[0].size) == 0
-
-  var product = dials[0].size
-  for dial in dials[1..] { product = product.checked_mul(dial.size) else break }
-  product
-}
-
 // Returns where the dials point after `count` presses of one button.
 pub fn Door.press(self, from: [Int], button: Size, count: Integer) -> Position {
   require from.size == @dials.size, button < @buttons.size
@@ -189,21 +179,27 @@ pub fn Door.press(self, from: [Int], button: Size, count: Integer) -> Position {
   }
 
   turns = @buttons[button].turns
-  if count.to_int() is some(small) {
-    return List.filled_by(@dials.size, at => @dials[at].advance(from[at], turns[at], small))
+  small = count.to_int() else return advance_by_huge_count(@dials, from, turns, count)
+  List.filled_by(@dials.size, at => @dials[at].advance(from[at], turns[at], small))
+}
+
+// A dial only needs the count's remainder by its size. The search spends much of its time here, so
+// one long division, by the product of several dials' sizes, serves them all.
+fn advance_by_huge_count(dials: [Dial], from: [Int], turns: [Int], count: Integer) -> Position {
+  require from.size == dials.size, turns.size == dials.size
+  claim result.size == dials.size and every at, dial in dials {
+    result[at] == (from[at] + count.value() * turns[at]).floor_mod(dial.size)
   }
 
-  // The search spends much of its time here, so one long division serves several dials.
   var position = Position(), divisor = 1, rest = 0
-  for at, dial in @dials {
+  for at, dial in dials {
     invariant divisor > 0 and rest == count.value().floor_mod(divisor)
     invariant position.size == at and every done in 0..at {
-      position[done]
-        == (from[done] + count.value() * @turn(button, done)).floor_mod(@dials[done].size)
+      position[done] == (from[done] + count.value() * turns[done]).floor_mod(dials[done].size)
     }
 
     if divisor % dial.size != 0 {
-      divisor = product_of_first(@dials[at..])
+      divisor = product_of_first(dials[at..])
       rest = modulo(count, whole(divisor)).to_int() else panic("it's below the divisor")
     }
 
@@ -212,6 +208,16 @@ pub fn Door.press(self, from: [Int], button: Size, count: Integer) -> Position {
   }
 
   position
+}
+
+// The product of the sizes of as many of the first dials as fit in an Int.
+fn product_of_first(dials: [Dial]) -> Int {
+  require dials.size > 0
+  claim result > 0 and result.floor_mod(dials[0].size) == 0
+
+  var product = dials[0].size
+  for dial in dials[1..] { product = product.checked_mul(dial.size) else break }
+  product
 }
 
 // Returns where the dials were, if one press of this button left them at `to`.
