@@ -2,10 +2,11 @@ import random
 import ./model { door_of, goal_of, ints, replay, small_door, wholes }
 
 // Returns the equations' first solution and the shortened one.
-fn before_and_after(door: Door, effort: Int = most_effort) -> (List<Int>, List<Int>)? {
+fn before_and_after(door: Door, allowed: Int = most_effort) -> (List<Int>, List<Int>)? {
   diagonal = Diagonal.of(door)
   :solved(first) = diagonal.solve(door.start(), door.goal()) else return none
-  (ints(first), ints(shorten(door, diagonal, first, whole(0), effort)))
+  var effort = Effort { left: allowed }
+  (ints(first), ints(shorten_with(door, diagonal, first, edit effort)))
 }
 
 test "a shortened solution still opens the door, and is no longer" (seed: u64, little: u8) {
@@ -61,13 +62,9 @@ test "a leap ends where single doublings do" (seed: u64) {
     counts = cycles.map(cycle => rng.below(cycle))
     combination = cycles.map(_ => rng.below(9) - 4)
     for direction in [1, -1] {
-      var descent = Descent {
-        counts: wholes(counts),
-        cycles: wholes(cycles),
-        effort: Effort { left: most_effort },
-      }
-
-      descent.follow(wholes(combination), direction)
+      var descent = Descent { counts: wholes(counts), cycles: wholes(cycles) }
+      var effort = Effort { left: most_effort }
+      descent.follow(wholes(combination), direction, edit effort)
       expect ints(descent.counts) == follow_slowly(counts, combination, direction, cycles)
     }
   }
