@@ -4,11 +4,10 @@
 set -eu
 . "$(dirname "$0")/../test/helpers.sh"
 
-most_seconds=12
 for seed in 1 2 3; do
   for kind in prime any pairs split lone stairs; do
     for shape in "100 85" "100 100" "100 30" "100 4" "100 2" "40 40" "20 100" "20 12"; do
-      expect_no_long_wait $shape $seed $kind
+      within 12 expect_drawn_door_opens $shape $seed $kind
     done
   done
 done

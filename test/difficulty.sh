@@ -5,31 +5,25 @@ set -eu
 
 # Runs a studio door with both options, which may take ten seconds, or more on a slow machine.
 expect_studio_rows() {
-  began=$(date +%s)
-  expect_exit 0 --difficulty --scramble "$1" door
-  took=$(($(date +%s) - began))
-  [ "$took" -le 30 ] || { echo "a studio door's rows took $took seconds"; exit 1; }
+  within 30 expect_exit 0 --difficulty --scramble "$1" door
 }
 
 # 12 dials of $1 and 16 buttons, with the goal a few presses of each away. Only the first $2 dials
 # are free, and the others copy them.
 drawn_studio_door() {
-  awk -v size="$1" -v free="$2" '
-  function draw() { seed = seed * 48271 % 2147483647; return seed % size }
-  BEGIN {
-    seed = 1
+  drawing_awk 'BEGIN {
     for (j = 0; j < 16; j++) {
       line = "button b" j
-      times = draw()
+      times = draw(size)
       for (i = 0; i < 12; i++) {
-        if (i < free) turn[i] = draw()
+        if (i < free) turn[i] = draw(size)
         line = line " d" i "+" turn[i % free]
         goal[i] += times * turn[i % free]
       }
       print line
     }
     for (i = 0; i < 12; i++) print "dial d" i " size " size " start 0 goal " goal[i] % size
-  }'
+  }' -v size="$1" -v free="$2"
 }
 
 # Exactly a million starts can open this one, so the default limit just counts them all.

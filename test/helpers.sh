@@ -1,11 +1,26 @@
 # What the scripts in this folder share.
 
-# Runs the program, saves what it prints in the files out and err, and checks its exit code.
+most_seconds=0  # To timeout, this means no limit.
+
+# Runs a check, such as `expect_exit 0 door`, and fails if the program takes over $1 seconds in it.
+within() {
+  most_seconds=$1
+  shift
+  "$@"
+  most_seconds=0
+}
+
+# Runs the program, saves what it prints in the files out and err, and sets $code to its exit code.
+run() {
+  code=0
+  timeout "$most_seconds" "$PROGRAM" "$@" > out 2> err || code=$?
+  [ "$code" != 124 ] || { echo "$*: took over $most_seconds seconds"; exit 1; }
+}
+
 expect_exit() {
   expected=$1
   shift
-  code=0
-  "$PROGRAM" "$@" > out 2> err || code=$?
+  run "$@"
   [ "$code" = "$expected" ] || { echo "$*: exited with $code, not $expected: $(cat err)"; exit 1; }
 }
 
@@ -15,6 +30,15 @@ expect_text() {
 
 expect_count() {
   [ "$(grep -c -- "$2" out)" = "$1" ] || { echo "expected $1 of '$2' in: $(cat out)"; exit 1; }
+}
+
+# Runs the awk program $1, in which draw(k) gives a number below k. The numbers follow from `seed`,
+# which is 1 unless the other arguments, which are awk's options, set it.
+drawing_awk() {
+  program=$1
+  shift
+  awk -v seed=1 "$@" "function draw(k) { seed = seed * 48271 % 2147483647; return seed % k }
+    $program"
 }
 
 # The options that keep the first $1 buttons, if those are called b0, b1 and so on.
@@ -46,8 +70,7 @@ lights_out() {
 #   stairs  Each button turns fewer dials than the one before.
 #   prime   Dials of one prime size outnumber the buttons by one, so any of them might be rewired.
 drawn_door() {
-  awk -v dials="$1" -v buttons="$2" -v seed="$3" -v kind="${4:-any}" '
-  function draw(k) { seed = seed * 48271 % 2147483647; return seed % k }
+  drawing_awk '
   function is_wired(j, i) {
     if (kind == "split") return (j < 2) == (i < dials / 2)
     if (kind == "lone") return (j == 0) == (i < dials * 0.9)
@@ -64,14 +87,14 @@ drawn_door() {
       }
       print line
     }
-  }'
+  }' -v dials="$1" -v buttons="$2" -v seed="$3" -v kind="${4:-any}"
 }
 
-# Runs a drawn door, which may take about ten seconds. The default leaves room for a slow machine.
-expect_no_long_wait() {
-  drawn_door "$@" > door
-  code=0
-  timeout "${most_seconds:-30}" "$PROGRAM" door > out 2> err || code=$?
-  [ "$code" -le 1 ] || { echo "door $*: exited with $code (124 is a timeout): $(cat err)"; exit 1; }
+# Runs a drawn door, which has to be solved or rescued. The file's name says which, if that fails.
+expect_drawn_door_opens() {
+  file="drawn_door $*"
+  drawn_door "$@" > "$file"
+  run "$file"
+  [ "$code" -le 1 ] || { echo "$file: exited with $code: $(cat err)"; exit 1; }
   expect_text " opens in "
 }

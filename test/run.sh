@@ -62,29 +62,21 @@ expect_text "Every button is kept"
 
 # 300 dials, and 295 buttons that each turn nearly all of them. No one wire can rescue it. This
 # takes seconds, but minutes if the equations are solved again for each dial in turn.
-awk 'function draw() { seed = seed * 48271 % 2147483647; return seed % 13 }
-BEGIN {
-  seed = 1
-  for (i = 0; i < 300; i++) print "dial d" i " size 13 start 0 goal " draw()
+drawing_awk 'BEGIN {
+  for (i = 0; i < 300; i++) print "dial d" i " size 13 start 0 goal " draw(13)
   for (j = 0; j < 295; j++) {
     line = "button b" j
-    for (i = 0; i < 300; i++) line = line " d" i "+" draw()
+    for (i = 0; i < 300; i++) line = line " d" i "+" draw(13)
     print line
   }
 }' > door
-began=$(date +%s)
-expect_exit 1 door
-took=$(($(date +%s) - began))
-[ "$took" -le 60 ] || { echo "the rescue took $took seconds, which is over a minute"; exit 1; }
+within 60 expect_exit 1 door
 expect_text "1 position in 371,293 can be reached"
 expect_text "The rewired door opens"
 
 # Runs a studio door, which may take a few seconds. The limit leaves room for a slow machine.
 expect_studio_answer() {
-  began=$(date +%s)
-  expect_exit 1 "$@" door
-  took=$(($(date +%s) - began))
-  [ "$took" -le 20 ] || { echo "a studio door took $took seconds"; exit 1; }
+  within 20 expect_exit 1 "$@" door
   expect_text "No change to fewer wires of one button would do"
 }
 
@@ -114,14 +106,12 @@ expect_text "To rescue it, rewire b15:"
 expect_count 7 "instead of"
 
 # Here each button does what no other can, for one of the three primes in 60.
-awk 'function draw() { seed = seed * 48271 % 2147483647; return seed % 60 }
-BEGIN {
-  seed = 1
+drawing_awk 'BEGIN {
   split("12 15 20", factors)
-  for (i = 0; i < 12; i++) print "dial d" i " size 60 start 0 goal " draw()
+  for (i = 0; i < 12; i++) print "dial d" i " size 60 start 0 goal " draw(60)
   for (j = 0; j < 16; j++) {
     line = "button b" j
-    for (i = 0; i < 12; i++) line = line " d" i "+" draw() * factors[j % 3 + 1]
+    for (i = 0; i < 12; i++) line = line " d" i "+" draw(60) * factors[j % 3 + 1]
     print line
   }
 }' > door
