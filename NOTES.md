@@ -42,7 +42,6 @@
   Ties go to the earliest button.
 - Long solutions and long waits on doors with hundreds of dials or buttons are only accepted so long
   as README.md warns of them.
-- The report lists a few combinations that change nothing, from which all the others are built.
 
 ### Totals
 - Of the totals that diagonalizing gives for an impossible door, the one with the fewest dials is
@@ -51,8 +50,8 @@
 - In a total, a name that doesn't begin with a letter, or that has a `×`, is written as `(dial 2)`.
 
 ### Rescues
-- A rescue is chosen from the buttons that aren't kept, though kept ones count toward a studio
-  door's 16. A kept button that only ties with the rescue doesn't take away a sentence of rule 8.
+- Kept buttons count toward a studio door's 16. One that only ties with the rescue doesn't take away
+  a sentence of rule 8.
 - The search for a change to one wire stops at 1,000 steps either way, even if more would do. Ties
   go to the earliest dial, then the earliest button, then forward.
 - Steps are counted round the dial, and a changed turn is written without whole laps. So +13 on a
@@ -63,8 +62,8 @@
   that aren't kept and any number of presses. Adding or removing a wire counts as changing it. Ties
   go to the earliest button, then the earliest dials. Then each wire in turn takes the fewest steps
   that still allow a rescue, forward on a tie.
-- An impossible door's share, combinations and rows are those of the door before its rescue, and
-  the rewired door's solution doesn't use the rows.
+- An impossible door's share and combinations are those of the door before its rescue. The rewired
+  door's solution doesn't use the rows.
 
 ### Rows and scrambles
 - Rows are counted from 0 presses up, and stop before the first that would take their sum past the
