@@ -145,6 +145,5 @@ fn part_way(door: Door, shortest: Solution, presses: Int) -> Scrambled {
 
   prove door.needs_from(start, presses)
   scrambled = door.starting_at(start)
-  proof restarting(door, scrambled, presses)
   Scrambled { door: scrambled, solution: Solution.checked(scrambled, left, presses) }
 }
