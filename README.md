@@ -163,11 +163,11 @@ with few buttons can have as many rows as starts, so its table can have a millio
 | 100 dials and 100 buttons, with sizes up to 10,000 | Up to about 10 seconds |
 | 500 dials and 500 buttons, with sizes up to 100 | About a minute |
 
-The slowest doors can run a little over, and so can a slow machine. With larger sizes, such doors
-can take minutes or longer. Hundreds of buttons or more are slow even with few dials. `--keep` needs
-a second search, so a large door's rescue can take a few times as long. With `--difficulty` and
-`--scramble`, a studio door takes less than about ten seconds, but with 100 buttons either option
-can add about half a minute.
+The slowest doors can run a little over. Some with 100 dials have taken about 12 seconds, or 17 on a
+slower machine. With larger sizes, such doors can take minutes or longer. Hundreds of buttons or
+more are slow even with few dials. `--keep` needs a second search, so a large door's rescue can take
+a few times as long. With `--difficulty` and `--scramble`, a studio door takes less than about ten
+seconds, but with 100 buttons either option can add about half a minute.
 
 ## How far you can trust a report
 The proofs begin with the door that was read from the file, and end with the figures that are handed
